@@ -1,6 +1,7 @@
 // Small networks and swarms, whose futures can be worked out by hand.
 import ./bee { Mood, Threshold }
-import ./cluster { Cluster, bee_count }
+import ./cluster { BeeId, Cluster, bee_count }
+import ./game { Game }
 import ./swarm { Swarm }
 
 // Every bee in one line, each linked to the next.
@@ -15,4 +16,19 @@ pub fn swarm_of(moods: [(Int, Mood)]) -> Swarm {
   var made = Swarm.undecided()
   for (id, mood) in moods { made.moods[id] = mood }
   made
+}
+
+// A run of bees who are all in the same mood.
+pub fn run_of(first: Int, count: Int, mood: Mood) -> List<(Int, Mood)> {
+  List.filled_by(count, i => (first + i, mood))
+}
+
+// A game on a chain, with a scout at each end unless they're placed.
+pub fn chain_game(
+  moods: [(Int, Mood)],
+  threshold: Threshold = 1,
+  oak_scout: BeeId = 0,
+  tower_scout: BeeId = 42,
+) -> Game {
+  Game(chain(threshold: threshold), swarm_of(moods), oak_scout, tower_scout)
 }

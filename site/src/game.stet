@@ -1,0 +1,150 @@
+// Whose turn it is, where a scout may go, and who has won.
+import ./bee { Site }
+import ./cluster { BeeId, Cluster, bee_count }
+import ./swarm { Swarm }
+
+pub const quorum = 16
+pub const last_round = 24
+
+// In each round one scout leads, the other follows, and then the swarm responds.
+pub type Phase = lead | follow | respond
+
+pub type Outcome = chosen(Site) | nightfall
+
+pub type Game {
+  pub readonly cluster: Frozen<Cluster>,
+  pub readonly swarm: Swarm,
+  oak_scout: BeeId,
+  tower_scout: BeeId,
+  pub readonly round: Int = 1,
+  pub readonly phase: Phase = :lead,
+}
+  claim @oak_scout != @tower_scout
+  claim 1 <= @round <= last_round + 1
+
+pub fn Game.new(
+  take cluster: Cluster,
+  take swarm: Swarm,
+  oak_scout: BeeId,
+  tower_scout: BeeId,
+) -> Game {
+  require oak_scout != tower_scout
+
+  Game { cluster: Frozen.of(cluster), swarm, oak_scout, tower_scout }
+}
+
+// The bee beside whom a site's scout is standing.
+pub fn Game.scout(self, site: Site) -> BeeId {
+  if site == :oak { @oak_scout } else { @tower_scout }
+}
+
+// The scouts take turns to lead, since the one who follows has the last word before the swarm's.
+pub fn Game.leader(self) -> Site {
+  if @round % 2 == 1 { :oak } else { :tower }
+}
+
+// How the game ended, if it has.
+pub fn Game.outcome(self) -> Outcome? {
+  claim every site: Site {
+    (result == some(Outcome.chosen(site)))
+      == (@swarm.head_count(site) >= 16
+        and @swarm.head_count(site) > @swarm.head_count(site.rival()))
+  }
+
+  claim if @round > 24 { result is not none } else { result != some(Outcome.nightfall) }
+
+  (oak, tower) = (@swarm.head_count(:oak), @swarm.head_count(:tower))
+  if max(oak, tower) >= quorum and oak != tower {
+    return :chosen(if oak > tower { :oak } else { :tower })
+  }
+
+  if @round > last_round { :nightfall } else { none }
+}
+
+pub fn Game.is_over(self) -> Bool { @outcome() is not none }
+
+// Whose scout moves next. It's none while the swarm responds, and once the game is over.
+pub fn Game.mover(self) -> Site? {
+  if @is_over() { return none }
+  match @phase {
+    :lead => @leader()
+    :follow => @leader().rival()
+    :respond => none
+  }
+}
+
+// A scout stays put or walks up to two links, but not onto or past the other scout.
+pub fn Game.can_reach(self, site: Site, target: BeeId) -> Bool {
+  (from, blocked) = (@scout(site), @scout(site.rival()))
+  if target == blocked { return false }
+  target == from or @cluster.bees[from].neighbors.any(step => {
+    step == target or (step != blocked and @cluster.are_linked(step, target))
+  })
+}
+
+pub fn Game.is_legal(self, target: BeeId) -> Bool {
+  @mover() is some(site) and @can_reach(site, target)
+}
+
+pub fn Game.moves(self) -> List<BeeId> {
+  claim every id in result { @is_legal(id) }
+  claim every id in 0..bee_count {
+    if @is_legal(id) { result.has(id) }
+  }
+
+  // A scout is never stuck.
+  claim if @mover() is some(site) { result.has(@scout(site)) }
+
+  site = @mover() else return []
+  var moves = List<BeeId>()
+  for id in 0..bee_count {
+    if @can_reach(site, id) { moves.push(id) }
+  }
+
+  moves
+}
+
+// Sends the mover's scout to a bee, for whom she dances or whom she stops.
+pub fn Game.play(edit self, target: BeeId) -> Bool {
+  claim result == (old self).is_legal(target)
+  claim if not result { identical(self, old self) }
+  claim if (old self).is_over() { not result }
+  claim if result and (old self).mover() is some(site) {
+    @scout(site) == target
+      and @scout(site.rival()) == (old self).scout(site.rival())
+      and @swarm.moods[target] == (old @swarm.moods[target]).visited_by(site)
+  }
+
+  claim every id in 0..bee_count { id == target or @swarm.moods[id] == (old @swarm).moods[id] }
+
+  site = @mover() else return false
+  if not @can_reach(site, target) { return false }
+  if site == :oak { @oak_scout = target } else { @tower_scout = target }
+  @swarm.moods[target] = @swarm.moods[target].visited_by(site)
+  @phase = if @phase == :lead { :follow } else { :respond }
+  true
+}
+
+// Lets the swarm respond. A forecast calls this early, to see what happens if no scout acts.
+pub fn Game.end_round(edit self) {
+  // The first site to reach the quorum keeps the swarm.
+  claim if (old self).is_over() { identical(self, old self) }
+  claim if not (old self).is_over() {
+    @swarm == (old @swarm).next(@cluster)
+      and @round == old @round + 1
+      and @phase == :lead
+      and @leader() != (old self).leader()
+  }
+
+  if @is_over() { return }
+  @swarm = @swarm.next(@cluster)
+  @round += 1
+  @phase = :lead
+}
+
+// The game as it would be after a legal move.
+pub fn Game.after(self, target: BeeId) -> Game {
+  var next = self
+  if not next.play(target) { panic("the scout can't go there") }
+  next
+}
