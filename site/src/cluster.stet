@@ -12,13 +12,12 @@ pub type Cluster { pub readonly bees: List<Bee> }
   claim @bees.size == bee_count
 
 // Makes a cluster that has no links yet.
-pub fn Cluster.new(threshold_of: fn(BeeId) -> Threshold) -> Cluster {
-  var bees = List<Bee>()
-  for id in 0..bee_count {
-    bees.push(Bee { threshold: threshold_of(id), neighbors: [] })
-  }
+pub fn Cluster.new(threshold: Threshold) -> Cluster {
+  Cluster { bees: List.filled(bee_count, Bee { threshold, neighbors: [] }) }
+}
 
-  Cluster { bees }
+pub fn Cluster.set_threshold(edit self, id: BeeId, threshold: Threshold) {
+  @bees[id].threshold = threshold
 }
 
 // Makes two bees each other's neighbors, unless they already are.

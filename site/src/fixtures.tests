@@ -6,7 +6,7 @@ import ./swarm { Swarm }
 
 // Every bee in one line, each linked to the next.
 pub fn chain(threshold: Threshold = 1) -> Cluster {
-  var line = Cluster(_ => threshold)
+  var line = Cluster(threshold)
   for id in 1..bee_count { line.link(id - 1, id) }
   line
 }
