@@ -12,3 +12,13 @@ main {
 header { grid-column: 1 / -1; display: flex; align-items: center; gap: 0.5rem }
 h1 { margin: 0 auto 0 0; font-size: 1.7rem }
 .scene { overflow: hidden; border-radius: 18px }
+aside { display: flex; flex-direction: column; gap: 0.6rem; overflow-y: auto }
+
+section {
+  display: grid;
+  gap: 0.5rem;
+  padding: 0.75rem 1rem;
+  border: 1px solid var(--border);
+  border-radius: 16px;
+  background: var(--panel);
+}

@@ -1,11 +1,17 @@
-import ./deal
+import ./bee { Site }
 import ./views/board { Board }
-
-var game = deal.new_game(1)
+import ./views/tally { Tally }
+import ./views/turn { Turn }
 
 view Page() {
   <main>
     <header><h1>"The Swarm Makes Up Its Mind"</h1></header>
-    <div class="scene"><Board game={@game}/></div>
+    <div class="scene"><Board/></div>
+    <aside>
+      <section aria-label="The turn"><Turn/></section>
+      <section aria-label="Head counts">
+        for site in Site.all { <Tally site={site}/> }
+      </section>
+    </aside>
   </main>
 }

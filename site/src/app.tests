@@ -1,10 +1,48 @@
-import test_tabs { css, open_tab }
+import test_tabs { css, wait }
+import ./deal
+import ./playing { bee, bees_with, open_for_two, play_out, text_of }
 
 with test_tabs
 
 test "every bee shows her threshold, and every link is drawn" {
-  tab = open_tab("/")
+  tab = open_for_two()
   cluster = deal.new_game(1).cluster
   expect tab.texts(css(".bee .threshold")) == cluster.bees.map(one => "{one.threshold}")
   expect tab.count(css(".bond")) == cluster.bees.sum(one => one.neighbors.size) / 2
+}
+
+test "only the bees within two links are lit, and a click on another does nothing" {
+  tab = open_for_two()
+  expect bees_with(tab, ".choice") == [0, 6, 7, 13, 14, 21, 28]
+  tab.fire_event(bee(24), "click")
+  expect text_of(tab, "#headline") == "Hollow Oak to move"
+  expect text_of(tab, ".tally b") == "0 | 0"
+}
+
+test "both scouts dance, the swarm responds, and then the other scout leads" {
+  tab = open_for_two()
+  tab.click(bee(21))
+  expect tab.count(css(".urging.oak")) == 3
+  tab.click(bee(12))
+  expect text_of(tab, "#headline") == "The swarm responds…"
+  expect tab.count(css(".choice")) == 0
+  wait(1s)
+  expect bees_with(tab, " .dancing.oak") == [13, 21, 28]
+  expect bees_with(tab, " .dancing.tower") == [12, 20]
+  expect (tab.count(css("#bee-21 .arc")), tab.count(css("#bee-28 .arc"))) == (3, 4)
+  expect text_of(tab, ".tally b") == "3 | 2"
+  expect tab.count(css("#tally-oak .filled")) == 3
+  expect text_of(tab, "#round") == "Round 2 of 24"
+  expect text_of(tab, ".round li") == "Bell Tower | Hollow Oak | Swarm"
+  expect text_of(tab, "[aria-current=step]") == "Bell Tower"
+}
+
+test "a scout who lands on a rival's dancer silences her" {
+  tab = open_for_two()
+  play_out(tab, [14, 19, 17, 15, 15, 18, 19])
+  expect tab.name_of(bee(17))
+    == "Stop Freesia. Freesia has 2 rounds of dancing left for the Bell Tower."
+  tab.click(bee(17))
+  expect tab.count(css("#bee-17 .resting")) == 1
+  expect text_of(tab, "#scout-oak .cry") == "Beep!"
 }

@@ -1,39 +1,95 @@
 // The cluster on its branch, with the two scouts.
 import ../bee { Site }
 import ../cluster { BeeId, bee_count }
-import ../game { Game }
+import ../session
+import ../swarm { Swarm }
+import ../words
 import ./bee_art { Scout, TaggedBee }
 import ./geometry { place_of, scene_height }
 import ./scenery { Branch, Scenery }
 
-pub view Board(game: Game) {
-  <svg class="board" viewBox="135 0 730 {scene_height}" role="group" aria-label="The cluster">
-    <Scenery round={game.round}/>
+// The viewBox is just wide enough for the cluster. A wider frame shows more of the scenery.
+pub view Board() {
+  live mover = session.now.mover() else Site.oak
+
+  <svg
+    class="board {@mover.name}"
+    viewBox="128 0 744 {scene_height}"
+    role="group"
+    aria-label="The cluster"
+  >
+    <Scenery round={session.now.round}/>
     <g class="huddle" aria-hidden="true">
-      <path d="M290 52 Q500 68 710 54 Q712 90 756 110 H244 Q288 90 290 52"/>
+      <path d="M290 52 Q500 68 710 54 Q712 90 756 110 V150 H244 V110 Q288 90 290 52"/>
       for id in 0..bee_count { <circle cx={place_of(id).x} cy={place_of(id).y} r="56"/> }
-      for i, (a, b) in game.cluster.links() key i { <Link a={a} b={b}/> }
+      for i, (a, b) in session.now.cluster.links() key i { <Link a={a} b={b}/> }
     </g>
-    <Branch round={game.round}/>
-    for id in 0..bee_count {
-      <g
-        id="bee-{id}"
-        class="bee"
-        style.transform="translate({place_of(id).x}px, {place_of(id).y}px)"
-      >
-        <TaggedBee mood={game.swarm.moods[id]} threshold={game.cluster.bees[id].threshold}/>
-      </g>
-    }
-    for site in Site.all {
-      perch = place_of(game.scout(site))
-      x = perch.x + if site == :oak { -30 } else { 30 }
-      <g id="scout-{site.name}" class="walker" style.transform="translate({x}px, {perch.y - 28}px)">
-        <Scout site={site}/>
-      </g>
-    }
+    <Branch round={session.now.round}/>
+    for id in 0..bee_count { <BeeButton id={id}/> }
+    for site in Site.all { <WalkingScout site={site}/> }
   </svg>
+}
+
+// The site for which one bee is pressing another, if she is.
+fn pressing(bees: Swarm, from: BeeId, to: BeeId) -> Site? {
+  if bees.moods[to] == :undecided and bees.moods[from] is :dancing(site, _) { site } else { none }
 }
 
 view Link(a: BeeId, b: BeeId) {
   <line class="bond" x1={place_of(a).x} y1={place_of(a).y} x2={place_of(b).x} y2={place_of(b).y}/>
+  for (from, to) in [(a, b), (b, a)] key from {
+    site = pressing(session.now.swarm, from, to) else continue
+    (start, end) = (place_of(from), place_of(to))
+    <path class="urging {site.name}" d="M{start.x} {start.y} L{end.x} {end.y}"/>
+  }
+}
+
+view BeeButton(id: BeeId) {
+  live is_choice = session.choices.has(id)
+  live about = words.about_bee(session.now, id)
+  live label = match session.now.mover() {
+    some(site) if @is_choice => "{words.deed(session.now, site, id)}. {@about}"
+    else => @about
+  }
+
+  <g
+    id="bee-{id}"
+    class="bee"
+    class.choice={@is_choice}
+    style.translate="{place_of(id).x}px {place_of(id).y}px"
+    style.--beat="{-(id * 370 % 1600)}ms"
+    role="button"
+    tabindex={if @is_choice { 0 } else { -1 }}
+    aria-label={@label}
+    aria-disabled={not @is_choice}
+    on.click={session.play(id)}
+  >
+    <path class="cell" d="M0 -46 L40 -23 V23 L0 46 L-40 23 V-23Z"/>
+    <TaggedBee
+      mood={session.now.swarm.moods[id]}
+      threshold={session.now.cluster.bees[id].threshold}
+    />
+  </g>
+}
+
+view WalkingScout(site: Site) {
+  live perch = place_of(session.now.scout(site))
+  live moves = session.history.moves().filter(move => move.site == site)
+
+  <g
+    id="scout-{site.name}"
+    class="walker {site.name}"
+    style.translate="{@perch.x}px {@perch.y}px"
+    aria-hidden="true"
+  >
+    // A new key for each move plays her animation again.
+    <g key={@moves.size} class.butting={@moves.last()?.is_stop else false}>
+      <g transform="translate({if site == :oak { -29 } else { 29 }} -27)"><Scout site={site}/></g>
+      if @moves.last() is some(move) {
+        <text class="cry" y="-50">
+          if move.is_stop { "Beep!" } else { "Waggle!" }
+        </text>
+      }
+    </g>
+  </g>
 }

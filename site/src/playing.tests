@@ -1,0 +1,24 @@
+// Steps and questions that the page tests share.
+import test_tabs { BrowserTab, css, open_tab, wait }
+import ./cluster { bee_count }
+
+// Opens cluster 1 for two players. Down its left edge runs a chain of bees who each need one
+// dancing neighbor: 13, 21 and 28. Their mirror images are 20, 27 and 33.
+pub fn open_for_two() -> BrowserTab { open_tab("/") }
+
+pub fn bee(id: Int) -> Text { css("#bee-{id}") }
+
+// Clicks each bee in turn, leaving time for the swarm to respond.
+pub fn play_out(tab: BrowserTab, targets: [Int]) {
+  for target in targets {
+    tab.click(bee(target))
+    wait(1s)
+  }
+}
+
+// The bees that match the end of a selector, such as ".choice" or " .resting".
+pub fn bees_with(tab: BrowserTab, selector: Str) -> List<Int> {
+  List.filled_by(bee_count, id => id).filter(id => tab.count(css("#bee-{id}{selector}")) > 0)
+}
+
+pub fn text_of(tab: BrowserTab, selector: Str) -> Text { tab.texts(css(selector)).join(" | ") }

@@ -1,0 +1,6 @@
+.round { display: flex; justify-content: space-between; align-items: center; color: var(--muted-foreground); font-size: 0.85rem }
+ol { display: flex; gap: 1rem; margin: 0; padding: 0; list-style: none }
+li { position: relative; margin: 0; padding: 0.1rem 0.55rem; border: 1px solid var(--border); border-radius: 1rem; transition: 0.3s }
+li + li::before { content: "›"; position: absolute; left: -0.7rem; color: var(--muted-foreground) }
+li[aria-current="step"] { border-color: transparent; background: var(--site, #d9c7a6); color: #21150e }
+#headline { margin: 0; font: 700 1.3rem/1.25 var(--font-heading) }

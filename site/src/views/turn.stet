@@ -1,0 +1,32 @@
+// Whose turn it is, and what they can do.
+import ../game { Game, Phase, last_round }
+import ../session
+import ../words
+
+fn headline(now: Game) -> Text {
+  if now.outcome() is some(outcome) { return words.verdict(outcome) }
+  site = now.mover() else return "The swarm responds…"
+  "{site.title} to move"
+}
+
+pub view Turn() {
+  live leader = session.now.leader()
+
+  if not session.now.is_over() {
+    <div class="round">
+      <span id="round">"Round {session.now.round} of {last_round}"</span>
+      <ol aria-label="This round's order">
+        <Step phase={:lead} class={@leader.name}>{@leader.title}</Step>
+        <Step phase={:follow} class={@leader.rival().name}>{@leader.rival().title}</Step>
+        <Step phase={:respond}>"Swarm"</Step>
+      </ol>
+    </div>
+  }
+  <p id="headline" role="status">{headline(session.now)}</p>
+}
+
+view Step(phase: Phase, children: view(), ...li) {
+  <li aria-current={if session.now.phase == phase { "step" } else { "false" }} ...>
+    children()
+  </li>
+}

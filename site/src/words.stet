@@ -1,0 +1,57 @@
+// The sentences that the page builds from a game.
+import ./bee { Site }
+import ./cluster { BeeId, bee_count }
+import ./game { Game, Outcome }
+
+const names: List<Text> = [
+  "Acacia", "Aster", "Azalea", "Basil", "Betony", "Borage", "Bramble", "Bryony", "Camellia",
+  "Cherry", "Clover", "Crocus", "Dahlia", "Daisy", "Erica", "Fennel", "Fern", "Freesia", "Ginger",
+  "Hazel", "Heather", "Holly", "Iris", "Ivy", "Jasmine", "Juniper", "Laurel", "Lilac", "Lupin",
+  "Mallow", "Myrtle", "Nettle", "Olive", "Pansy", "Poppy", "Quince", "Rose", "Sage", "Sorrel",
+  "Tansy", "Violet", "Willow", "Zinnia",
+]
+
+expect Set.of(names).size == bee_count
+
+pub fn name_of(id: BeeId) -> Text { names[id] }
+
+// What a site's scout would do on reaching this bee.
+pub fn deed(now: Game, site: Site, id: BeeId) -> Text {
+  match now.swarm.moods[id] {
+    :undecided => "Dance for {names[id]}"
+    :dancing(chosen, _) if chosen == site => "Keep {names[id]} dancing"
+    :dancing(_, _) => "Stop {names[id]}"
+    :resting(_) => "Wait beside {names[id]}"
+  }
+}
+
+pub fn about_bee(now: Game, id: BeeId) -> Text {
+  match now.swarm.moods[id] {
+    :dancing(site, rounds) =>
+      "{names[id]} has {rounds.with_noun("round", "rounds")} of dancing left for the {site.title}."
+    :resting(rounds) =>
+      "{names[id]} has {rounds.with_noun("round", "rounds")} of rest left, and ignores every dance."
+    :undecided => {
+      needed = now.cluster.bees[id].threshold.with_noun("dancing neighbor", "dancing neighbors")
+      "{names[id]} needs {needed}. {about_pressure(now, id)}"
+    }
+  }
+}
+
+fn about_pressure(now: Game, id: BeeId) -> Text {
+  pressure = now.swarm.pressure_on(id, now.cluster)
+  match (pressure.oak, pressure.tower) {
+    (0, 0) => "She has none."
+    (oak, 0) => "She has {oak} for the Oak."
+    (0, tower) => "She has {tower} for the Tower."
+    (oak, tower) if oak == tower => "She's torn, with {oak} for each site."
+    (oak, tower) => "She has {oak} for the Oak and {tower} for the Tower."
+  }
+}
+
+pub fn verdict(outcome: Outcome) -> Text {
+  match outcome {
+    :chosen(site) => "The swarm flies to the {site.title}!"
+    :nightfall => "Night falls on an undecided swarm."
+  }
+}
