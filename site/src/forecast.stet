@@ -1,0 +1,98 @@
+// What the swarm will do if the scouts leave it alone.
+import ./bee { Mood, Site, dance_rounds }
+import ./cluster { Cluster, bee_count }
+import ./game { Game, Outcome, quorum }
+import ./swarm { Swarm }
+
+pub const horizon = 5
+
+// `steps[n]` is the game after the swarm has responded n more times.
+pub type Forecast { pub readonly steps: List<Game> }
+  claim @steps.size >= 1
+  claim every n in 1..@steps.size {
+    @steps[n].swarm == @steps[n - 1].swarm.next(@steps[n - 1].cluster)
+  }
+
+// Looks as far as the horizon, or the end of the game.
+pub fn Forecast.new(take start: Game) -> Forecast {
+  claim result.steps[0] == start
+  claim result.steps.size == horizon + 1 or result.steps[result.steps.size - 1].is_over()
+
+  var steps: List<Game> = [start]
+  while steps.size <= horizon and not steps[steps.size - 1].is_over() {
+    var next = steps[steps.size - 1]
+    next.end_round()
+    steps.push(next)
+  }
+
+  Forecast { steps }
+}
+
+// The sum that gives a site's head count at the end of a round that's still to come.
+pub data Reckoning { round: Int, dancing: Int, tiring: Int, joining: Int }
+
+pub fn Reckoning.total(self) -> Int { @dancing - @tiring + @joining }
+
+fn is_recruit(mood: Mood, site: Site) -> Bool {
+  mood is :dancing(chosen, rounds) and chosen == site and rounds == dance_rounds
+}
+
+fn recruits(bees: Swarm, site: Site) -> Size { bees.moods.count(mood => is_recruit(mood, site)) }
+
+pub fn Forecast.reckon(self, site: Site, step: Size) -> Reckoning {
+  require step < @steps.size
+  claim result.dancing == @steps[0].swarm.head_count(site)
+  claim result.tiring == @steps[..step].sum(past => Int(past.swarm.tiring(site)))
+  claim result.total() == @steps[step].swarm.head_count(site)
+
+  dancing = @steps[0].swarm.head_count(site)
+  var tiring = 0, joining = 0
+  for n in 0..step {
+    invariant dancing - tiring + joining == @steps[n].swarm.head_count(site)
+
+    proof every_head_is_counted(@steps[n].swarm, @steps[n].cluster, site, bee_count)
+    tiring += @steps[n].swarm.tiring(site)
+    joining += recruits(@steps[n + 1].swarm, site)
+  }
+
+  Reckoning { round: @steps[0].round + step - 1, dancing, tiring, joining }
+}
+
+// Whether the site's cascades will win the swarm as they stand.
+pub fn Forecast.is_within_reach(self, site: Site) -> Bool {
+  // It's never a false hope, and never a missed chance.
+  claim result == (@steps[@steps.size - 1].outcome() == some(Outcome.chosen(site)))
+
+  last = @steps.size - 1
+  total = @reckon(site, last).total()
+  total >= quorum and total > @reckon(site.rival(), last).total()
+}
+
+// The step at which the site wins, or else the first step to come at which it's largest.
+pub fn Forecast.peak_step(self, site: Site) -> Size {
+  claim result < @steps.size
+
+  var peak = @steps.size - 1
+  if @is_within_reach(site) { return peak }
+  for n in reverse 1..@steps.size {
+    if @steps[n].swarm.head_count(site) >= @steps[peak].swarm.head_count(site) { peak = n }
+  }
+
+  peak
+}
+
+pub fn Forecast.peak(self, site: Site) -> Reckoning { @reckon(site, @peak_step(site)) }
+
+// Among the first `size` bees, a round changes the head count only by those who tire or join.
+proof fn every_head_is_counted(bees: Swarm, network: Cluster, site: Site, size: Int) {
+  require 0 <= size <= bee_count
+
+  spec earlier = bees.moods[..size]
+  spec later = bees.next(network).moods[..size]
+  claim later.count(mood => mood.supports(site))
+    == earlier.count(mood => mood.supports(site))
+      - earlier.count(mood => mood.is_tiring(site))
+      + later.count(mood => is_recruit(mood, site))
+
+  if size > 0 { every_head_is_counted(bees, network, site, size - 1) }
+}
