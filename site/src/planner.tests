@@ -1,0 +1,70 @@
+import ./deal
+import ./fixtures { chain_game, run_of }
+
+test "even a careless scout takes a win" (seed: u8) {
+  near = chain_game(run_of(2, 15, :dancing(:oak, 1)), oak_scout: 3)
+  expect choose(near, Skill { depth: 1, shortlist: 5 }, seed: seed) == 1
+}
+
+test "she keeps a tiring dancer going, when that's what the quorum needs" {
+  // Bees 9 and 24 are about to join these fourteen, but bee 16 is about to tire.
+  bees = run_of(10, 14, :dancing(:oak, 2)) + run_of(16, 1, :dancing(:oak, 1))
+  expect choose(chain_game(bees, oak_scout: 15), Skill { depth: 1 }, seed: each(0..5)) == 16
+}
+
+test "she silences the dancer at the head of a rival's winning cascade" {
+  bees = run_of(28, 15, :dancing(:tower, 4))
+  expect choose(chain_game(bees, oak_scout: 30), Skill { depth: each(1..=3) }) == 28
+}
+
+test "she starts a second cascade that will peak with the first" {
+  // Alone, the twelve grow to fourteen and then tire. Only bee 22 has room to spread both ways.
+  bees = run_of(0, 12, :dancing(:oak, 3)) + run_of(19, 2, :resting(2)) + run_of(17, 1, :resting(2))
+  start = chain_game(bees, oak_scout: 20)
+  expect not Forecast(start).is_within_reach(:oak)
+  target = choose(start, Skill { depth: 1 }, seed: each(0..5)) else panic("it's her turn")
+  expect target == 22 and Forecast(start.after(target)).is_within_reach(:oak)
+}
+
+fn plain_minimax(take position: Game, site: Site, depth: Int) -> Int {
+  if depth == 0 { return appraise(position, site) }
+  if position.phase == :respond { position.end_round() }
+  scores = position.moves().map(target => plain_minimax(position.after(target), site, depth - 1))
+  best = if position.mover() == site { scores.max() } else { scores.min() }
+  best else appraise(position, site)
+}
+
+test "pruning doesn't change a score" {
+  start = deal.new_game(each(1..=3)).after(13)
+  expect search(start, :oak, 3, -win_score, win_score) == plain_minimax(start, :oak, 3)
+}
+
+// Plays six clusters from each side, and gives the first skill's wins less its losses.
+fn margin(ours: Skill, theirs: Skill) -> Int {
+  var lead = 0
+  for seed in 1..=6 {
+    for side in Site.all {
+      var played = deal.new_game(seed)
+      while not played.is_over() {
+        skill = if played.mover() == side { ours } else { theirs }
+        if choose(played, skill, seed: seed + played.round) is some(target) {
+          played = played.after(target)
+        } else {
+          played.end_round()
+        }
+      }
+
+      if played.outcome() is some(:chosen(winner)) {
+        lead += if winner == side { 1 } else { -1 }
+      }
+    }
+  }
+
+  lead
+}
+
+test "care beats carelessness, and foresight beats care" {
+  set_time_limit(120s)
+  expect margin(Skill { depth: 1 }, Skill { depth: 1, shortlist: 5 }) >= 4
+  expect margin(Skill { depth: 3 }, Skill { depth: 1 }) >= 4
+}
