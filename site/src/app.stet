@@ -1,6 +1,8 @@
 import ./bee { Site }
+import ./session
 import ./views/board { Board }
 import ./views/tally { Tally }
+import ./views/thoughts { Thoughts }
 import ./views/turn { Turn }
 
 view Page() {
@@ -12,6 +14,9 @@ view Page() {
       <section aria-label="Head counts">
         for site in Site.all { <Tally site={site}/> }
       </section>
+      if session.chosen.rival.is_computer() and not session.now.is_over() {
+        <section aria-label="Your rival"><Thoughts/></section>
+      }
     </aside>
   </main>
 }

@@ -1,6 +1,6 @@
 import test_tabs { css, wait }
 import ./deal
-import ./playing { bee, bees_with, open_for_two, play_out, text_of }
+import ./playing { bee, bees_with, open_against, open_for_two, play_out, text_of }
 
 with test_tabs
 
@@ -45,4 +45,29 @@ test "a scout who lands on a rival's dancer silences her" {
   tab.click(bee(17))
   expect tab.count(css("#bee-17 .resting")) == 1
   expect text_of(tab, "#scout-oak .cry") == "Beep!"
+}
+
+test "the rival follows, then leads, and nobody can move for her meanwhile" {
+  tab = open_against("keen")
+  tab.double_click(bee(21))
+  expect text_of(tab, "#headline") == "Your rival is thinking…"
+  tab.fire_event(bee(20), "click")
+  expect text_of(tab, ".tally b") == "1 | 0"
+  wait(1s)
+  expect text_of(tab, ".tally b") == "1 | 1"
+  wait(1m)
+  expect text_of(tab, "#headline") == "Your move, for the Hollow Oak"
+  expect text_of(tab, "#round, .round li") == "Round 2 of 24 | Rival | You | Swarm"
+}
+
+test "a rival who's left alone announces her quorum, and then gets it" {
+  tab = open_against(each("keen", "cunning"))
+  var has_warned = false
+  for _ in 0..80 {
+    has_warned = has_warned or text_of(tab, "#thoughts q").contains("within reach")
+    if tab.count(css("#bee-13.choice")) == 1 { tab.click(bee(13)) } else { wait(500ms) }
+  }
+
+  expect has_warned and text_of(tab, "#headline") == "The swarm flies to the Bell Tower!"
+  expect tab.count(css(".choice")) == 0
 }

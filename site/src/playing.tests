@@ -4,7 +4,9 @@ import ./cluster { bee_count }
 
 // Opens cluster 1 for two players. Down its left edge runs a chain of bees who each need one
 // dancing neighbor: 13, 21 and 28. Their mirror images are 20, 27 and 33.
-pub fn open_for_two() -> BrowserTab { open_tab("/") }
+pub fn open_for_two() -> BrowserTab { open_against("friend") }
+
+pub fn open_against(rival: Str) -> BrowserTab { open_tab("/?cluster=1&rival={rival}") }
 
 pub fn bee(id: Int) -> Text { css("#bee-{id}") }
 

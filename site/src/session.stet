@@ -1,25 +1,45 @@
 // The game that's on the page.
+import router
 import ./cluster { BeeId }
-import ./deal
+import ./deal { Seed }
+import ./planner
+import ./setup { Rival, Setup }
 import ./story { Story }
 
 // Each step is left on show for this long, so that people can follow it.
 const beat = 800ms
 
-pub var history = Story(deal.new_game(1))
+pub var chosen = setup_in_address() else Setup { seed: random_seed(), rival: :drowsy }
+pub var history = Story(deal.new_game(@chosen.seed))
 
 pub live now = @history.now()
+pub live is_persons_turn = @now.mover() is some(site) and @chosen.rival.leaves_to_person(site)
 
 // The bees to whom a person may send a scout right now.
-pub live choices = @now.moves()
+pub live choices: List<BeeId> = if @is_persons_turn { @now.moves() } else { [] }
+
+fn random_seed() -> Seed { 1 + Random.below(deal.seed_count) }
+
+fn setup_in_address() -> Setup? {
+  number = try router.query("cluster")?.to_int()
+  rival = Rival.from_name(router.query("rival") else "") else :drowsy
+  Setup { seed: try Seed.of(number), rival }
+}
 
 pub fn play(target: BeeId) {
   if @choices.has(target) { _ = @history.play(target) }
 }
 
-task let_swarm_respond {
-  run while @history.awaits_swarm()
+task take_other_turns {
+  run while not @is_persons_turn and not @now.is_over()
+  restart on @now
 
   await sleep(beat)
-  @history.respond()
+  if @history.awaits_swarm() { @history.respond() } else { move_rival() }
+}
+
+fn move_rival() {
+  skill = @chosen.rival.skill else return
+  target = planner.choose(@now, skill, seed: @chosen.seed * @now.round) else return
+  _ = @history.play(target)
 }

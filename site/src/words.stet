@@ -1,7 +1,8 @@
 // The sentences that the page builds from a game.
 import ./bee { Site }
 import ./cluster { BeeId, bee_count }
-import ./game { Game, Outcome }
+import ./forecast { Forecast }
+import ./game { Game, Outcome, quorum }
 
 const names: List<Text> = [
   "Acacia", "Aster", "Azalea", "Basil", "Betony", "Borage", "Bramble", "Bryony", "Camellia",
@@ -53,5 +54,24 @@ pub fn verdict(outcome: Outcome) -> Text {
   match outcome {
     :chosen(site) => "The swarm flies to the {site.title}!"
     :nightfall => "Night falls on an undecided swarm."
+  }
+}
+
+// What the Bell Tower's scout makes of a forecast.
+pub fn rival_remark(ahead: Forecast) -> Text {
+  peak = ahead.peak(:tower)
+  shortfall = quorum - peak.total()
+  if ahead.is_within_reach(:tower) {
+    "The quorum is within reach. I'll have it in round {peak.round}!"
+  } else if ahead.is_within_reach(:oak) {
+    "You'll have the quorum in round {ahead.peak(:oak).round}, unless I butt in."
+  } else if peak.dancing == 0 {
+    "Wait until they hear about my lovely dry belfry."
+  } else if shortfall <= 0 {
+    "Round {peak.round} will be a dead heat."
+  } else if shortfall <= peak.tiring {
+    "Too many will tire. I'll be {shortfall} short in round {peak.round}."
+  } else {
+    "My best will be round {peak.round}, and that's {shortfall} short."
   }
 }

@@ -1,4 +1,5 @@
 // Whose turn it is, and what they can do.
+import ../bee { Site }
 import ../game { Game, Phase, last_round }
 import ../session
 import ../words
@@ -6,7 +7,13 @@ import ../words
 fn headline(now: Game) -> Text {
   if now.outcome() is some(outcome) { return words.verdict(outcome) }
   site = now.mover() else return "The swarm responds…"
-  "{site.title} to move"
+  if not session.chosen.rival.is_computer() { return "{site.title} to move" }
+  if site == :oak { "Your move, for the {site.title}" } else { "Your rival is thinking…" }
+}
+
+fn player(site: Site) -> Text {
+  if not session.chosen.rival.is_computer() { return site.title }
+  if site == :oak { "You" } else { "Rival" }
 }
 
 pub view Turn() {
@@ -16,8 +23,8 @@ pub view Turn() {
     <div class="round">
       <span id="round">"Round {session.now.round} of {last_round}"</span>
       <ol aria-label="This round's order">
-        <Step phase={:lead} class={@leader.name}>{@leader.title}</Step>
-        <Step phase={:follow} class={@leader.rival().name}>{@leader.rival().title}</Step>
+        <Step phase={:lead} class={@leader.name}>{player(@leader)}</Step>
+        <Step phase={:follow} class={@leader.rival().name}>{player(@leader.rival())}</Step>
         <Step phase={:respond}>"Swarm"</Step>
       </ol>
     </div>

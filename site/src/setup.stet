@@ -1,0 +1,19 @@
+// What's chosen before a game begins.
+import ./bee { Site }
+import ./deal { Seed }
+import ./planner { Skill }
+
+// Who plays the Bell Tower's scout. A friend has no skill, since the page doesn't play for them.
+pub table Rival | title: Str      | skill: Skill? {
+  drowsy        | "Drowsy scout"  | Skill { depth: 1, shortlist: 6 }
+  keen          | "Keen scout"    | Skill { depth: 1 }
+  cunning       | "Cunning scout" | Skill { depth: 3 }
+  friend        | "A friend"      | none
+}
+
+pub fn Rival.is_computer(self) -> Bool { @skill is not none }
+
+// Whether a person moves this site's scout.
+pub fn Rival.leaves_to_person(self, site: Site) -> Bool { site == :oak or not @is_computer() }
+
+pub data Setup { seed: Seed, rival: Rival }

@@ -1,0 +1,21 @@
+import ./fixtures { chain_game, run_of }
+
+test "the rival counts who'll tire before she says that the quorum is within reach" {
+  fresh = chain_game(run_of(10, 14, :dancing(:tower, 2)))
+  expect rival_remark(Forecast(fresh)) == "The quorum is within reach. I'll have it in round 1!"
+  weary = chain_game(run_of(10, 14, :dancing(:tower, 2)) + run_of(15, 3, :dancing(:tower, 1)))
+  expect rival_remark(Forecast(weary)) == "Too many will tire. I'll be 3 short in round 1."
+}
+
+test "the rival notices when she's losing, or level" {
+  ours = run_of(0, 15, :dancing(:oak, 2))
+  expect rival_remark(Forecast(chain_game(ours))).starts_with("You'll have the quorum in round 1")
+  level = chain_game(ours + run_of(28, 15, :dancing(:tower, 2)))
+  expect rival_remark(Forecast(level)) == "Round 1 will be a dead heat."
+}
+
+test "a bee says who's pressing her" {
+  torn = chain_game([(0, :dancing(:oak, 4)), (2, :dancing(:tower, 4))])
+  expect about_bee(torn, 1) == "Aster needs 1 dancing neighbor. She's torn, with 1 for each site."
+  expect about_bee(torn, 3) == "Basil needs 1 dancing neighbor. She has 1 for the Tower."
+}
