@@ -3,9 +3,9 @@
 pub const dance_rounds = 4
 pub const rest_rounds = 2
 
-pub table Site | title: Str {
-  oak          | "Hollow Oak"
-  tower        | "Bell Tower"
+pub table Site | title: Str   | nickname: Str {
+  oak          | "Hollow Oak" | "Oak"
+  tower        | "Bell Tower" | "Tower"
 }
 
 pub fn Site.rival(self) -> Site {

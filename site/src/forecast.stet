@@ -1,6 +1,6 @@
 // What the swarm will do if the scouts leave it alone.
 import ./bee { Mood, Site, dance_rounds }
-import ./cluster { Cluster, bee_count }
+import ./cluster { BeeId, Cluster, bee_count }
 import ./game { Game, Outcome, quorum }
 import ./swarm { Swarm }
 
@@ -82,6 +82,15 @@ pub fn Forecast.peak_step(self, site: Site) -> Size {
 }
 
 pub fn Forecast.peak(self, site: Site) -> Reckoning { @reckon(site, @peak_step(site)) }
+
+// The first step at which a bee is dancing, and for which site.
+pub fn Forecast.first_dance(self, id: BeeId) -> (Int, Site)? {
+  for n, step in @steps {
+    if step.swarm.moods[id] is :dancing(site, _) { return (n, site) }
+  }
+
+  none
+}
 
 // Among the first `size` bees, a round changes the head count only by those who tire or join.
 proof fn every_head_is_counted(bees: Swarm, network: Cluster, site: Site, size: Int) {

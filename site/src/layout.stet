@@ -32,6 +32,22 @@ pub fn are_touching(a: BeeId, b: BeeId) -> Bool {
   gap == (0, 2) or gap == (1, 1)
 }
 
+// The bee some places along the same row, or the same bee if the row ends first.
+pub fn beside(id: BeeId, places: Int) -> BeeId {
+  bee_at(Spot { ..spots[id], column: spots[id].column + 2 * places }) else id
+}
+
+// A bee who touches this one in the next row down (1) or up (-1), or else the same bee. Odd and
+// even rows lean opposite ways, so that several steps make a straight line.
+pub fn below(id: BeeId, direction: Int) -> BeeId {
+  (row, column) = (spots[id].row + direction, spots[id].column)
+  lean = if row % 2 == 0 { -1 } else { 1 }
+  bee_at(Spot { row, column: column + lean })
+    else bee_at(Spot { row, column: column - lean })
+    else id
+}
+
+expect below(below(9, 1), 1) == 24 and below(20, 1) == 27 and below(2, -1) == 2
 expect spots.size == bee_count
 expect mirror(0) == 5 and mirror(9) == 9 and mirror(13) == 20
 

@@ -75,3 +75,24 @@ pub fn rival_remark(ahead: Forecast) -> Text {
     "My best will be round {peak.round}, and that's {shortfall} short."
   }
 }
+
+// Where the cascades are heading, as a clause.
+fn prospects(ahead: Forecast) -> Text {
+  if Site.all.first_where(site => ahead.is_within_reach(site)) is some(winner) {
+    if ahead.steps.size == 1 { return "the {winner.nickname} wins the swarm at once" }
+    return "the {winner.nickname} wins the swarm in round {ahead.peak(winner).round}"
+  }
+
+  peaks = Site.all.filter_map(site => {
+    peak = ahead.peak(site)
+    if peak.total() == 0 { return none }
+    "the {site.nickname} peaks at {peak.total()} in round {peak.round}"
+  })
+
+  if peaks.is_empty() { "the dancing dies out" } else { peaks.join(", and ") }
+}
+
+pub fn consequence(ahead: Forecast) -> Text {
+  lead_in = if ahead.steps.size == 1 { "With that" } else { "Left alone after that" }
+  "{lead_in}, {prospects(ahead)}."
+}

@@ -18,13 +18,6 @@
   animation: flow 0.6s linear infinite;
 }
 
-/* The look fades whatever is disabled, but a bee who's out of reach still has to be read. */
-.bee { outline: none; opacity: 1; cursor: default }
-.cell { fill: transparent; stroke: transparent; stroke-width: 2; stroke-linejoin: round; transition: 0.2s }
-.choice { cursor: pointer }
-.choice .cell { fill: #fff3d624; stroke: #fff3d666 }
-.bee:focus-visible .cell { stroke: #fff; stroke-width: 4 }
-
 .walker { pointer-events: none; transition: translate 0.4s ease-in-out }
 .walker.oak { --lunge: 14px }
 .walker.tower { --lunge: -14px }

@@ -3,8 +3,8 @@ import ../bee { Site }
 import ../cluster { BeeId, bee_count }
 import ../session
 import ../swarm { Swarm }
-import ../words
-import ./bee_art { Scout, TaggedBee }
+import ./bee_art { Scout }
+import ./bee_button { BeeButton }
 import ./geometry { place_of, scene_height }
 import ./scenery { Branch, Scenery }
 
@@ -42,34 +42,6 @@ view Link(a: BeeId, b: BeeId) {
     (start, end) = (place_of(from), place_of(to))
     <path class="urging {site.name}" d="M{start.x} {start.y} L{end.x} {end.y}"/>
   }
-}
-
-view BeeButton(id: BeeId) {
-  live is_choice = session.choices.has(id)
-  live about = words.about_bee(session.now, id)
-  live label = match session.now.mover() {
-    some(site) if @is_choice => "{words.deed(session.now, site, id)}. {@about}"
-    else => @about
-  }
-
-  <g
-    id="bee-{id}"
-    class="bee"
-    class.choice={@is_choice}
-    style.translate="{place_of(id).x}px {place_of(id).y}px"
-    style.--beat="{-(id * 370 % 1600)}ms"
-    role="button"
-    tabindex={if @is_choice { 0 } else { -1 }}
-    aria-label={@label}
-    aria-disabled={not @is_choice}
-    on.click={session.play(id)}
-  >
-    <path class="cell" d="M0 -46 L40 -23 V23 L0 46 L-40 23 V-23Z"/>
-    <TaggedBee
-      mood={session.now.swarm.moods[id]}
-      threshold={session.now.cluster.bees[id].threshold}
-    />
-  </g>
 }
 
 view WalkingScout(site: Site) {

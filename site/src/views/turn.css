@@ -4,3 +4,6 @@ li { position: relative; margin: 0; padding: 0.1rem 0.55rem; border: 1px solid v
 li + li::before { content: "›"; position: absolute; left: -0.7rem; color: var(--muted-foreground) }
 li[aria-current="step"] { border-color: transparent; background: var(--site, #d9c7a6); color: #21150e }
 #headline { margin: 0; font: 700 1.3rem/1.25 var(--font-heading) }
+
+/* This has room for its longest text, so that nothing jumps as the pointer moves. */
+#advice { min-height: 3lh; margin: 0; font-size: 0.9rem; line-height: 1.4 }

@@ -1,6 +1,7 @@
 // Whose turn it is, and what they can do.
+import ../attention
 import ../bee { Site }
-import ../game { Game, Phase, last_round }
+import ../game { Game, Phase, last_round, quorum }
 import ../session
 import ../words
 
@@ -30,6 +31,21 @@ pub view Turn() {
     </div>
   }
   <p id="headline" role="status">{headline(session.now)}</p>
+  if not session.now.is_over() { <p id="advice"><Advice/></p> }
+}
+
+view Advice() {
+  if attention.previewed is some(id) and session.now.mover() is some(site) {
+    <b id="deed">"{words.deed(session.now, site, id)}."</b>
+    " "
+    <span id="outlook">{words.consequence(attention.outlook)}</span>
+    if attention.is_touching { <b>" Tap her again to go."</b> }
+  } else if attention.subject is some(id) {
+    {words.about_bee(session.now, id)}
+    if session.is_persons_turn { " Your scout can't get to her this turn." }
+  } else {
+    "Send your scout to a lit bee to start a dance, or to silence a rival. Each bee's number is how many dancing neighbors recruit her. First to {quorum} dancers wins."
+  }
 }
 
 view Step(phase: Phase, children: view(), ...li) {

@@ -1,0 +1,18 @@
+/* The look fades whatever is disabled, but a bee who's out of reach still has to be read. */
+.bee { outline: none; opacity: 1; cursor: default }
+.cell { fill: transparent; stroke: transparent; stroke-width: 2; stroke-linejoin: round; transition: 0.2s }
+.choice { cursor: pointer }
+.subject .cell { fill: #fff3d614 }
+.choice .cell { fill: #fff3d624; stroke: #fff3d666 }
+.choice.subject .cell { fill: #fff3d640; stroke: #fff; stroke-width: 3 }
+.bee:focus-visible .cell { stroke: #fff; stroke-width: 5 }
+
+.cross { stroke: #ff5d47; stroke-width: 8; stroke-linecap: round }
+
+/* The prospects appear in the order in which the bees would join. */
+.prospect { animation: appear 0.2s calc(var(--step) * 80ms) backwards }
+.halo { fill: var(--site); fill-opacity: 0.16; stroke: var(--site); stroke-width: 2.5; stroke-dasharray: 5 5.4 }
+.prospect rect { fill: var(--site) }
+.prospect text { fill: #21150e; font-size: 16px; font-weight: 800; text-anchor: middle }
+
+@keyframes appear { from { opacity: 0; scale: 0.6 } }

@@ -1,0 +1,80 @@
+// One bee on the board, for the mouse, a finger or the keyboard.
+import ../attention
+import ../cluster { BeeId }
+import ../layout
+import ../session
+import ../words
+import ./bee_art { TaggedBee }
+import ./geometry { place_of }
+
+pub view BeeButton(id: BeeId) {
+  live is_choice = session.choices.has(id)
+  live about = words.about_bee(session.now, id)
+  live label = match session.now.mover() {
+    some(site) if @is_choice => "{words.deed(session.now, site, id)}. {@about}"
+    else => @about
+  }
+
+  <g
+    id="bee-{id}"
+    class="bee"
+    class.choice={@is_choice}
+    class.subject={attention.subject == id}
+    style.translate="{place_of(id).x}px {place_of(id).y}px"
+    style.--beat="{-(id * 370 % 1600)}ms"
+    role="button"
+    tabindex={if @is_choice { 0 } else { -1 }}
+    aria-label={@label}
+    aria-disabled={not @is_choice}
+    on.pointerenter={
+      attention.set_touching(event.touch)
+      attention.look_at(id)
+    }
+    on.pointerleave={attention.look_away(id)}
+    on.pointerdown={attention.set_touching(event.touch)}
+    on.focus={attention.look_at(id)}
+    on.blur={attention.look_away(id)}
+    on.click={attention.press(id)}
+    on.keydown={press_key(id, event)}
+  >
+    <path class="cell" d="M0 -48 L41 -24 V24 L0 48 L-41 24 V-24Z"/>
+    <TaggedBee
+      mood={session.now.swarm.moods[id]}
+      threshold={session.now.cluster.bees[id].threshold}
+    />
+    if attention.previewed is not none { <Prospect id={id}/> }
+  </g>
+}
+
+fn press_key(id: BeeId, event: KeyEvent) {
+  attention.set_touching(false)
+  match event.key {
+    "Enter" | " " => if not event.repeat { attention.press(id) }
+    "ArrowLeft" => Window.focus("bee-{layout.beside(id, -1)}")
+    "ArrowRight" => Window.focus("bee-{layout.beside(id, 1)}")
+    "ArrowUp" => Window.focus("bee-{layout.below(id, -1)}")
+    "ArrowDown" => Window.focus("bee-{layout.below(id, 1)}")
+    else => return
+  }
+
+  event.prevent_default()
+}
+
+// What the previewed move holds for this bee: a head butt, or a dance some rounds from now.
+view Prospect(id: BeeId) {
+  mood = session.now.swarm.moods[id]
+
+  if mood is :dancing(site, _) {
+    if not attention.outlook.steps[0].swarm.moods[id].supports(site) {
+      <path class="cross" d="M-20 -20 L20 20 M20 -20 L-20 20"/>
+    }
+  } else if attention.outlook.first_dance(id) is some((step, site)) {
+    <g class="prospect {site.name}" style.--step="{step}">
+      <circle class="halo" r="33"/>
+      if step > 0 {
+        <rect x="7" y="15" width="31" height="21" rx="10.5"/>
+        <text x="22.5" y="31">"+{step}"</text>
+      }
+    </g>
+  }
+}
