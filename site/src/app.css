@@ -22,3 +22,5 @@ section {
   border-radius: 16px;
   background: var(--panel);
 }
+
+.chart { flex: 1 0 14rem; grid-template-rows: auto minmax(0, 1fr) auto; min-height: 0; max-height: 23rem; gap: 0.25rem }

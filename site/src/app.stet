@@ -1,6 +1,7 @@
 import ./bee { Site }
 import ./session
 import ./views/board { Board }
+import ./views/chart { Chart }
 import ./views/tally { Tally }
 import ./views/thoughts { Thoughts }
 import ./views/turn { Turn }
@@ -14,6 +15,7 @@ view Page() {
       <section aria-label="Head counts">
         for site in Site.all { <Tally site={site}/> }
       </section>
+      <section class="chart" aria-label="Cascades"><Chart/></section>
       if session.chosen.rival.is_computer() and not session.now.is_over() {
         <section aria-label="Your rival"><Thoughts/></section>
       }

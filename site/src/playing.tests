@@ -16,6 +16,9 @@ pub fn play_out(tab: BrowserTab, targets: [Int]) {
     tab.click(bee(target))
     wait(1s)
   }
+
+  // A pointer that's left on a bee would preview the next move.
+  tab.hover(css("h1"))
 }
 
 // The bees that match the end of a selector, such as ".choice" or " .resting".

@@ -1,5 +1,6 @@
 // The sentences that the page builds from a game.
 import ./bee { Site }
+import ./cascades { Census }
 import ./cluster { BeeId, bee_count }
 import ./forecast { Forecast }
 import ./game { Game, Outcome, quorum }
@@ -95,4 +96,23 @@ fn prospects(ahead: Forecast) -> Text {
 pub fn consequence(ahead: Forecast) -> Text {
   lead_in = if ahead.steps.size == 1 { "With that" } else { "Left alone after that" }
   "{lead_in}, {prospects(ahead)}."
+}
+
+// How the cascades add up at a peak. It's the winner's if one is in sight, and otherwise `own`'s.
+pub fn about_peak(ahead: Forecast, censuses: [Census], own: Site) -> Text {
+  if ahead.steps[0].outcome() is some(:nightfall) {
+    return "Neither site's cascades carried the day."
+  }
+
+  site = Site.all.first_where(one => ahead.is_within_reach(one)) else own
+  peak = ahead.peak(site)
+  parts =
+    censuses.filter(census => census.round == peak.round).flat_map(census => census.for_site(site))
+  sum = parts.map(part => "{part.size}").join(" + ")
+  match parts.size {
+    0 => "The {site.nickname} has no cascade to come. Each new dance starts one."
+    1 => "The {site.nickname}'s one cascade peaks at {sum} in round {peak.round}."
+    else =>
+      "The {site.nickname}'s cascades peak together in round {peak.round}: {sum} = {peak.total()}."
+  }
 }

@@ -1,0 +1,25 @@
+import ./fixtures { chain_game, run_of }
+import ./forecast { Forecast }
+import ./story { Story }
+
+test "each dance's recruits are counted as its own cascade" {
+  var played = Story(chain_game([], oak_scout: 10))
+  for target in [10, 42, 42, 12] {
+    expect played.play(target)
+    played.respond()
+  }
+
+  censuses = follow(played.moments + Forecast(played.now()).steps)
+  expect censuses.map(census => census.round) == [1, 2, 3, 4, 5, 6, 7]
+  expect censuses[..4].map(census => census.for_site(:oak).map(one => one.size))
+    == [[3], [4, 2], [5, 3], [5, 4]]
+
+  // Keeping bee 42 dancing in round 2 didn't start a new cascade.
+  expect censuses[3].for_site(:tower) == [Cascade { site: :tower, began: 1, size: 5 }]
+}
+
+test "a win in the middle of a round is counted once" {
+  near = chain_game(run_of(1, 15, :dancing(:oak, 1)))
+  won = near.after(0)
+  expect follow([near, won, won]).map(census => (census.round, census.total(:oak))) == [(1, 16)]
+}
