@@ -27,11 +27,11 @@ test "both scouts dance, the swarm responds, and then the other scout leads" {
   expect text_of(tab, "#headline") == "The swarm responds…"
   expect tab.count(css(".choice")) == 0
   wait(1s)
-  expect bees_with(tab, " .dancing.oak") == [13, 21, 28]
-  expect bees_with(tab, " .dancing.tower") == [12, 20]
+  expect bees_with(tab, " .dancing.oak") == [21, 28]
+  expect bees_with(tab, " .dancing.tower") == [12]
   expect (tab.count(css("#bee-21 .arc")), tab.count(css("#bee-28 .arc"))) == (3, 4)
-  expect text_of(tab, ".tally b") == "3 | 2"
-  expect tab.count(css("#tally-oak .filled")) == 3
+  expect text_of(tab, ".tally b") == "2 | 1"
+  expect tab.count(css("#tally-oak .filled")) == 2
   expect text_of(tab, "#round") == "Round 2 of 24"
   expect text_of(tab, ".round li") == "Bell Tower | Hollow Oak | Swarm"
   expect text_of(tab, "[aria-current=step]") == "Bell Tower"

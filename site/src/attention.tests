@@ -14,7 +14,7 @@ test "pointing at a bee shows who'd join and when, without playing" {
   tab.hover(bee(24))
   expect tab.count(css(".prospect")) == 0
   expect text_of(tab, "#advice")
-    == "Jasmine needs 3 dancing neighbors. She has none. Your scout can't get to her this turn."
+    == "Jasmine needs 2 dancing neighbors. She has none. Your scout can't get to her this turn."
 }
 
 test "a stop signal is previewed with a cross" {

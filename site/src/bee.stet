@@ -1,7 +1,6 @@
 // How one bee makes up her mind.
 
 pub const dance_rounds = 4
-pub const rest_rounds = 2
 
 pub table Site | title: Str   | nickname: Str {
   oak          | "Hollow Oak" | "Oak"
@@ -18,10 +17,9 @@ pub fn Site.rival(self) -> Site {
 pub type Threshold = Int where 1 <= it <= 3
 
 pub type DanceLeft = Int where 1 <= it <= dance_rounds
-pub type RestLeft = Int where 1 <= it <= rest_rounds
 
 // A mood has room for just one site, so no bee can support both.
-pub type Mood = undecided | dancing(site: Site, rounds: DanceLeft) | resting(rounds: RestLeft)
+pub type Mood = undecided | dancing(site: Site, rounds: DanceLeft) | resting
 
 pub fn Mood.supports(self, site: Site) -> Bool { self is :dancing(chosen, _) and chosen == site }
 
@@ -49,23 +47,21 @@ pub fn Mood.next(self, threshold: Threshold, pressure: Pressure) -> Mood {
   claim if self == :undecided and pressure.oak == pressure.tower { result == :undecided }
   claim if self == :undecided { result is :undecided | :dancing(_, 4) }
 
-  // No amount of pressure turns a dancer, keeps her going, or cuts a rest short.
+  // No amount of pressure turns a dancer, keeps her going, or recruits a bee in her round of rest.
   claim if self is :dancing(site, rounds) {
     if rounds == 1 {
-      result == :resting(2)
+      result == :resting
     } else {
       result is :dancing(same, left) and same == site and left == rounds - 1
     }
   }
 
-  claim if self == :resting(2) { result == :resting(1) }
-  claim if self == :resting(1) { result == :undecided }
+  claim if self == :resting { result == :undecided }
 
   match self {
     :dancing(site, rounds) if rounds > 1 => :dancing(site, rounds - 1)
-    :dancing(_, _) => :resting(rest_rounds)
-    :resting(rounds) if rounds > 1 => :resting(rounds - 1)
-    :resting(_) => :undecided
+    :dancing(_, _) => :resting
+    :resting => :undecided
     :undecided => persuaded(threshold, pressure)
   }
 }
@@ -79,13 +75,13 @@ fn persuaded(threshold: Threshold, pressure: Pressure) -> Mood {
 // Her mood after a site's scout lands beside her. The scout gives a rival's dancer a stop signal,
 // and dances for any other bee, though one who's resting takes no notice.
 pub fn Mood.visited_by(self, scout: Site) -> Mood {
-  claim if @supports(scout.rival()) { result == :resting(2) }
+  claim if @supports(scout.rival()) { result == :resting }
   claim if self == :undecided or @supports(scout) { result == :dancing(scout, 4) }
-  claim if self is :resting(_) { result == self }
+  claim if self is :resting { result == self }
 
   match self {
-    :resting(_) => self
-    :dancing(site, _) if site != scout => :resting(rest_rounds)
+    :resting => self
+    :dancing(site, _) if site != scout => :resting
     else => :dancing(scout, dance_rounds)
   }
 }

@@ -14,20 +14,18 @@ test "a bee who's pressed equally stays undecided" {
   expect Mood.undecided.next(1, Pressure { oak: 3, tower: 3 }) == :undecided
 }
 
-test "a recruit dances for four rounds, rests for two, and then listens again" {
+test "a recruit dances for four rounds, rests for one, and then listens again" {
   var mood = Mood.undecided.visited_by(:oak), seen = List<Mood>()
-  for _ in 0..6 {
+  for _ in 0..5 {
     mood = mood.next(1, calm)
     seen.push(mood)
   }
 
-  expect seen == [
-    :dancing(:oak, 3), :dancing(:oak, 2), :dancing(:oak, 1), :resting(2), :resting(1), :undecided,
-  ]
+  expect seen == [:dancing(:oak, 3), :dancing(:oak, 2), :dancing(:oak, 1), :resting, :undecided]
 }
 
 test "a scout refreshes her own dancer, silences a rival's, and can't wake a resting bee" {
   expect Mood.dancing(:oak, 1).visited_by(:oak) == :dancing(:oak, 4)
-  expect Mood.dancing(:tower, 4).visited_by(:oak) == :resting(2)
-  expect Mood.resting(1).visited_by(:oak) == :resting(1)
+  expect Mood.dancing(:tower, 4).visited_by(:oak) == :resting
+  expect Mood.resting.visited_by(:oak) == :resting
 }

@@ -19,7 +19,7 @@ test "each dance's recruits are counted as its own cascade" {
 }
 
 test "a win in the middle of a round is counted once" {
-  near = chain_game(run_of(1, 15, :dancing(:oak, 1)))
+  near = chain_game(run_of(1, 17, :dancing(:oak, 1)))
   won = near.after(0)
-  expect follow([near, won, won]).map(census => (census.round, census.total(:oak))) == [(1, 16)]
+  expect follow([near, won, won]).map(census => (census.round, census.total(:oak))) == [(1, 18)]
 }

@@ -1,27 +1,28 @@
 import ./fixtures { chain_game, run_of }
 
-test "fifteen dancers and a recruit on the way aren't enough, if two will tire" {
-  ahead = Forecast(chain_game(run_of(0, 2, :dancing(:oak, 1)) + run_of(2, 13, :dancing(:oak, 2))))
-  expect ahead.peak(:oak) == Reckoning { round: 1, dancing: 15, tiring: 2, joining: 1 }
+test "seventeen dancers and a recruit on the way aren't enough, if two will tire" {
+  ahead = Forecast(chain_game(run_of(0, 2, :dancing(:oak, 1)) + run_of(2, 15, :dancing(:oak, 2))))
+  expect ahead.peak(:oak) == Reckoning { round: 1, dancing: 17, tiring: 2, joining: 1 }
   expect not ahead.is_within_reach(:oak)
 }
 
-test "ten fresh dancers with room to spread are enough" {
-  ahead = Forecast(chain_game(run_of(10, 10, :dancing(:tower, 4))))
-  expect ahead.peak(:tower) == Reckoning { round: 3, dancing: 10, tiring: 0, joining: 6 }
+test "twelve fresh dancers with room to spread are enough" {
+  ahead = Forecast(chain_game(run_of(10, 12, :dancing(:tower, 4))))
+  expect ahead.peak(:tower) == Reckoning { round: 3, dancing: 12, tiring: 0, joining: 6 }
   expect ahead.is_within_reach(:tower) and not ahead.is_within_reach(:oak)
 }
 
 test "two cascades reach a quorum together that neither would alone" {
   alone = Forecast(chain_game([(10, :dancing(:oak, 4))]))
   expect alone.peak(:oak) == Reckoning { round: 4, dancing: 1, tiring: 1, joining: 8 }
-  together = Forecast(chain_game([(10, :dancing(:oak, 4)), (30, :dancing(:oak, 4))]))
+  together =
+    Forecast(chain_game(run_of(10, 1, :dancing(:oak, 4)) + run_of(30, 5, :dancing(:oak, 4))))
   expect together.is_within_reach(:oak) and not alone.is_within_reach(:oak)
 }
 
 test "a quorum isn't within reach if the rival gets there first" {
   ahead =
-    Forecast(chain_game(run_of(4, 10, :dancing(:oak, 4)) + run_of(24, 14, :dancing(:tower, 4))))
+    Forecast(chain_game(run_of(4, 12, :dancing(:oak, 4)) + run_of(24, 16, :dancing(:tower, 4))))
   expect ahead.is_within_reach(:tower) and not ahead.is_within_reach(:oak)
 }
 

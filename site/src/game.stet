@@ -3,7 +3,7 @@ import ./bee { Site }
 import ./cluster { BeeId, Cluster, bee_count }
 import ./swarm { Swarm }
 
-pub const quorum = 16
+pub const quorum = 18
 pub const last_round = 24
 
 // In each round one scout leads, the other follows, and then the swarm responds.
@@ -47,7 +47,7 @@ pub fn Game.leader(self) -> Site {
 pub fn Game.outcome(self) -> Outcome? {
   claim every site: Site {
     (result == some(Outcome.chosen(site)))
-      == (@swarm.head_count(site) >= 16
+      == (@swarm.head_count(site) >= 18
         and @swarm.head_count(site) > @swarm.head_count(site.rival()))
   }
 

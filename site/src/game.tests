@@ -25,26 +25,26 @@ test "the scouts take turns to lead, and wait while the swarm responds" {
 }
 
 test "a scout's own dance can complete the quorum, before anyone tires" {
-  var game = chain_game(run_of(1, 15, :dancing(:oak, 1)))
+  var game = chain_game(run_of(1, 17, :dancing(:oak, 1)))
   expect game.outcome() is none
   expect game.play(0)
   expect game.outcome() is some(:chosen(:oak))
   expect not game.play(42)
   game.end_round()
-  expect game.swarm.head_count(:oak) == 16
+  expect game.swarm.head_count(:oak) == 18
 }
 
 test "when both sites reach the quorum together, the larger wins" {
-  var game = chain_game(run_of(0, 15, :dancing(:oak, 4)) + run_of(25, 15, :dancing(:tower, 4)))
+  var game = chain_game(run_of(0, 17, :dancing(:oak, 4)) + run_of(23, 17, :dancing(:tower, 4)))
   game.end_round()
-  expect (game.swarm.head_count(:oak), game.swarm.head_count(:tower)) == (16, 17)
+  expect (game.swarm.head_count(:oak), game.swarm.head_count(:tower)) == (18, 19)
   expect game.outcome() is some(:chosen(:tower))
 }
 
 test "a dead heat at the quorum plays on" {
-  var game = chain_game(run_of(0, 15, :dancing(:oak, 4)) + run_of(28, 15, :dancing(:tower, 4)))
+  var game = chain_game(run_of(0, 17, :dancing(:oak, 4)) + run_of(26, 17, :dancing(:tower, 4)))
   game.end_round()
-  expect (game.swarm.head_count(:oak), game.swarm.head_count(:tower)) == (16, 16)
+  expect (game.swarm.head_count(:oak), game.swarm.head_count(:tower)) == (18, 18)
   expect game.mover() is some(:tower)
 }
 

@@ -3,7 +3,7 @@ import random
 import ./bee { Site }
 import ./cluster { BeeId }
 import ./forecast { Forecast }
-import ./game { Game }
+import ./game { Game, quorum }
 
 // A scout looks `depth` moves ahead, and picks at random from her `shortlist` best.
 pub data Skill { depth: Int, shortlist: Int = 1 } where depth >= 1 and shortlist >= 1
@@ -71,9 +71,9 @@ fn appraise(position: Game, site: Site) -> Int {
 fn progress(position: Game) -> Int { 3 * position.round + Int(position.phase) }
 
 // The peak is squared, so that cascades which peak together are worth more than the same cascades
-// one after another.
+// one after another. Overshooting the quorum is worth nothing.
 fn promise(ahead: Forecast, site: Site) -> Int {
-  peak = ahead.steps[ahead.peak_step(site)].swarm.head_count(site)
+  peak = min(ahead.steps[ahead.peak_step(site)].swarm.head_count(site), quorum)
   turnout = ahead.steps[1..].sum(step => Int(step.swarm.head_count(site)))
   bonus = if ahead.is_within_reach(site) { reach_score - delay_cost * ahead.steps.size } else { 0 }
   peak * peak + turnout + bonus

@@ -2,28 +2,28 @@ import ./deal
 import ./fixtures { chain_game, run_of }
 
 test "even a careless scout takes a win" (seed: u8) {
-  near = chain_game(run_of(2, 15, :dancing(:oak, 1)), oak_scout: 3)
+  near = chain_game(run_of(2, 17, :dancing(:oak, 1)), oak_scout: 3)
   expect choose(near, Skill { depth: 1, shortlist: 5 }, seed: seed) == 1
 }
 
 test "she keeps a tiring dancer going, when that's what the quorum needs" {
-  // Bees 9 and 24 are about to join these fourteen, but bee 16 is about to tire.
-  bees = run_of(10, 14, :dancing(:oak, 2)) + run_of(16, 1, :dancing(:oak, 1))
+  // Bees 9 and 26 are about to join these sixteen, but bee 16 is about to tire.
+  bees = run_of(10, 16, :dancing(:oak, 2)) + run_of(16, 1, :dancing(:oak, 1))
   expect choose(chain_game(bees, oak_scout: 15), Skill { depth: 1 }, seed: each(0..5)) == 16
 }
 
 test "she silences the dancer at the head of a rival's winning cascade" {
-  bees = run_of(28, 15, :dancing(:tower, 4))
-  expect choose(chain_game(bees, oak_scout: 30), Skill { depth: each(1..=3) }) == 28
+  bees = run_of(26, 17, :dancing(:tower, 4))
+  expect choose(chain_game(bees, oak_scout: 28), Skill { depth: each(1..=3) }) == 26
 }
 
 test "she starts a second cascade that will peak with the first" {
-  // Alone, the twelve grow to fourteen and then tire. Only bee 22 has room to spread both ways.
-  bees = run_of(0, 12, :dancing(:oak, 3)) + run_of(19, 2, :resting(2)) + run_of(17, 1, :resting(2))
-  start = chain_game(bees, oak_scout: 20)
+  // Alone, the fourteen grow to sixteen and then tire. Only bee 24 has room to spread both ways.
+  bees = run_of(0, 14, :dancing(:oak, 3)) + run_of(21, 2, :resting) + run_of(19, 1, :resting)
+  start = chain_game(bees, oak_scout: 22)
   expect not Forecast(start).is_within_reach(:oak)
   target = choose(start, Skill { depth: 1 }, seed: each(0..5)) else panic("it's her turn")
-  expect target == 22 and Forecast(start.after(target)).is_within_reach(:oak)
+  expect target == 24 and Forecast(start.after(target)).is_within_reach(:oak)
 }
 
 fn plain_minimax(take position: Game, site: Site, depth: Int) -> Int {

@@ -2,8 +2,8 @@
 import test_tabs { BrowserTab, css, open_tab, wait }
 import ./cluster { bee_count }
 
-// Opens cluster 1 for two players. Down its left edge runs a chain of bees who each need one
-// dancing neighbor: 13, 21 and 28. Their mirror images are 20, 27 and 33.
+// Opens cluster 1 for two players. On its left edge are two linked pairs of bees who each need one
+// dancing neighbor: 21 and 28, and 34 and 39. Their mirror images are 27 and 33, and 38 and 42.
 pub fn open_for_two() -> BrowserTab { open_against("friend") }
 
 pub fn open_against(rival: Str) -> BrowserTab { open_tab("/?cluster=1&rival={rival}") }

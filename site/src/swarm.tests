@@ -7,7 +7,7 @@ test "a dance travels one link a round, at the same speed in both directions" {
 
 test "a dancer still recruits in the round in which she tires" {
   later = swarm_of([(0, :dancing(:tower, 1))]).next(chain())
-  expect later == swarm_of([(0, :resting(2)), (1, :dancing(:tower, 4))])
+  expect later == swarm_of([(0, :resting), (1, :dancing(:tower, 4))])
 }
 
 test "the bee between two rivals stays undecided, whichever comes first" {

@@ -23,7 +23,7 @@ pub fn deed(now: Game, site: Site, id: BeeId) -> Text {
     :undecided => "Dance for {names[id]}"
     :dancing(chosen, _) if chosen == site => "Keep {names[id]} dancing"
     :dancing(_, _) => "Stop {names[id]}"
-    :resting(_) => "Wait beside {names[id]}"
+    :resting => "Wait beside {names[id]}"
   }
 }
 
@@ -31,8 +31,7 @@ pub fn about_bee(now: Game, id: BeeId) -> Text {
   match now.swarm.moods[id] {
     :dancing(site, rounds) =>
       "{names[id]} has {rounds.with_noun("round", "rounds")} of dancing left for the {site.title}."
-    :resting(rounds) =>
-      "{names[id]} has {rounds.with_noun("round", "rounds")} of rest left, and ignores every dance."
+    :resting => "{names[id]} is resting, and ignores every dance this round."
     :undecided => {
       needed = now.cluster.bees[id].threshold.with_noun("dancing neighbor", "dancing neighbors")
       "{names[id]} needs {needed}. {about_pressure(now, id)}"

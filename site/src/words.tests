@@ -1,16 +1,16 @@
 import ./fixtures { chain_game, run_of }
 
 test "the rival counts who'll tire before she says that the quorum is within reach" {
-  fresh = chain_game(run_of(10, 14, :dancing(:tower, 2)))
+  fresh = chain_game(run_of(10, 16, :dancing(:tower, 2)))
   expect rival_remark(Forecast(fresh)) == "The quorum is within reach. I'll have it in round 1!"
-  weary = chain_game(run_of(10, 14, :dancing(:tower, 2)) + run_of(15, 3, :dancing(:tower, 1)))
+  weary = chain_game(run_of(10, 16, :dancing(:tower, 2)) + run_of(15, 3, :dancing(:tower, 1)))
   expect rival_remark(Forecast(weary)) == "Too many will tire. I'll be 3 short in round 1."
 }
 
 test "the rival notices when she's losing, or level" {
-  ours = run_of(0, 15, :dancing(:oak, 2))
+  ours = run_of(0, 17, :dancing(:oak, 2))
   expect rival_remark(Forecast(chain_game(ours))).starts_with("You'll have the quorum in round 1")
-  level = chain_game(ours + run_of(28, 15, :dancing(:tower, 2)))
+  level = chain_game(ours + run_of(26, 17, :dancing(:tower, 2)))
   expect rival_remark(Forecast(level)) == "Round 1 will be a dead heat."
 }
 

@@ -6,33 +6,25 @@ pub fn mood_class(mood: Mood) -> Literal {
     :undecided => "undecided"
     :dancing(:oak, _) => "dancing oak"
     :dancing(:tower, _) => "dancing tower"
-    :resting(_) => "resting"
-  }
-}
-
-fn rounds_left(mood: Mood) -> Int {
-  match mood {
-    :undecided => 0
-    :dancing(_, rounds) => rounds
-    :resting(rounds) => rounds
+    :resting => "resting"
   }
 }
 
 // She wears her threshold on a tag, as bees do in a study, and her ring has an arc for each round
-// that's left of her dance or her rest.
+// that's left of her dance.
 pub view TaggedBee(mood: Mood, threshold: Threshold) {
   <g class="figure {mood_class(mood)}">
-    if mood is :dancing(_, _) {
+    if mood is :dancing(_, rounds) {
       <circle class="ripple" r="33"/>
       <circle class="glow" r="33"/>
-    }
-    for arc in 0..rounds_left(mood) {
-      <path class="arc" d="M4.6 -32.7 A33 33 0 0 1 32.7 -4.6" transform="rotate({90 * arc})"/>
+      for arc in 0..rounds {
+        <path class="arc" d="M4.6 -32.7 A33 33 0 0 1 32.7 -4.6" transform="rotate({90 * arc})"/>
+      }
     }
     <g class="heading"><Body/></g>
     <circle class="tag" r="11"/>
     <text class="threshold" y="6">"{threshold}"</text>
-    if mood is :resting(_) { <text class="snore" x="-30" y="-12">"z"</text> }
+    if mood is :resting { <text class="snore" x="-30" y="-12">"z"</text> }
   </g>
 }
 

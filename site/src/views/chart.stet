@@ -8,13 +8,13 @@ import ../session
 import ../words
 
 const width = 368.0
-const height = 216.0
+const height = 226.0
 const middle = height / 2.0
 const margin = 44.0
 
 // The bars leave a lane down the middle for the rounds' numbers.
 const lane = 9.0
-const longest_bar = 85.0
+const longest_bar = 90.0
 const rounds_shown = 11
 const fewest_columns = 7
 
