@@ -2,13 +2,19 @@ import ./bee { Site }
 import ./session
 import ./views/board { Board }
 import ./views/chart { Chart }
+import ./views/new_game { NewGame }
 import ./views/tally { Tally }
 import ./views/thoughts { Thoughts }
 import ./views/turn { Turn }
 
+var is_choosing = false
+
 view Page() {
   <main>
-    <header><h1>"The Swarm Makes Up Its Mind"</h1></header>
+    <header>
+      <h1>"The Swarm Makes Up Its Mind"</h1>
+      <button on.click={@is_choosing = true}>"New game"</button>
+    </header>
     <div class="scene"><Board/></div>
     <aside>
       <section aria-label="The turn"><Turn/></section>
@@ -20,5 +26,6 @@ view Page() {
         <section aria-label="Your rival"><Thoughts/></section>
       }
     </aside>
+    if @is_choosing { <NewGame on.close={@is_choosing = false}/> }
   </main>
 }

@@ -27,3 +27,6 @@ pub fn bees_with(tab: BrowserTab, selector: Str) -> List<Int> {
 }
 
 pub fn text_of(tab: BrowserTab, selector: Str) -> Text { tab.texts(css(selector)).join(" | ") }
+
+// Both scouts' moves in a game on cluster 1 that the Oak wins by 18 to 9, at the end of round 5.
+pub const oak_victory = [0, 5, 12, 15, 17, 10, 8, 26, 37, 23]

@@ -18,12 +18,18 @@ pub live is_persons_turn = @now.mover() is some(site) and @chosen.rival.leaves_t
 // The bees to whom a person may send a scout right now.
 pub live choices: List<BeeId> = if @is_persons_turn { @now.moves() } else { [] }
 
-fn random_seed() -> Seed { 1 + Random.below(deal.seed_count) }
+pub fn random_seed() -> Seed { 1 + Random.below(deal.seed_count) }
 
 fn setup_in_address() -> Setup? {
   number = try router.query("cluster")?.to_int()
   rival = Rival.from_name(router.query("rival") else "") else :drowsy
   Setup { seed: try Seed.of(number), rival }
+}
+
+pub fn start(take next: Setup) {
+  @history = Story(deal.new_game(next.seed))
+  router.replace("?cluster={next.seed}&rival={next.rival.name}")
+  @chosen = next
 }
 
 pub fn play(target: BeeId) {

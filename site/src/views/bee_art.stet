@@ -30,10 +30,14 @@ pub view TaggedBee(mood: Mood, threshold: Threshold) {
 
 pub view Scout(site: Site) {
   <g class="scout {site.name}" transform={if site == :oak { "scale(1 1)" } else { "scale(-1 1)" }}>
-    <path class="pennant" d="M-8 -12 V-44 L-36 -35 L-8 -25"/>
+    <path class="pennant" d="M4 -12 V-44 L-22 -35 L4 -25"/>
     <circle class="badge-disc" r="18"/>
-    <g transform="rotate(130) scale(0.56)"><Body/></g>
+    <g transform="rotate(180) scale(0.56)"><Body/></g>
   </g>
+}
+
+pub view Flyer(site: Site) {
+  <g class="dancing {site.name}"><g class="heading"><Body/></g></g>
 }
 
 view Body() {

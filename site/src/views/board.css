@@ -19,8 +19,6 @@
 }
 
 .walker { pointer-events: none; transition: translate 0.4s ease-in-out }
-.walker.oak { --lunge: 14px }
-.walker.tower { --lunge: -14px }
 .butting > g { animation: butt 0.2s 0.35s 2 }
 
 .cry {
@@ -36,6 +34,17 @@
   animation: cry 1.3s ease-out;
 }
 
+/* The cluster fades while the swarm takes off, and comes back so that the end can be studied. */
+.departed .crowd, .departed .huddle { animation: fade-away 7s 0.9s }
+.across { animation: across 2.2s var(--delay) cubic-bezier(0.5, -0.7, 0.5, 1.3) }
+.down { opacity: 0; animation: down 2.2s var(--delay) cubic-bezier(0.6, -0.5, 0.7, 1) }
+.beacon { fill: var(--site); opacity: 0; transform-box: fill-box; transform-origin: center; animation: beacon 2s infinite }
+#flight { pointer-events: none }
+
+@keyframes fade-away { 25%, 75% { opacity: 0.12 } }
+@keyframes across { to { translate: var(--across) 0 } }
+@keyframes down { from { opacity: 1 } to { opacity: 1; translate: 0 var(--down); scale: 0.25 } }
+@keyframes beacon { from { opacity: 0.7 } to { scale: 3 } }
 @keyframes flow { to { stroke-dashoffset: -10.1 } }
-@keyframes butt { 50% { translate: var(--lunge) 12px } }
+@keyframes butt { 50% { translate: 0 16px } }
 @keyframes cry { 25%, 70% { opacity: 1 } to { translate: 0 -22px } }

@@ -3,17 +3,19 @@ import ../bee { Site }
 import ../cluster { BeeId, bee_count }
 import ../session
 import ../swarm { Swarm }
-import ./bee_art { Scout }
+import ./bee_art { Flyer, Scout }
 import ./bee_button { BeeButton }
-import ./geometry { place_of, scene_height }
+import ./geometry { entrance_of, place_of, scene_height }
 import ./scenery { Branch, Scenery }
 
 // The viewBox is just wide enough for the cluster. A wider frame shows more of the scenery.
 pub view Board() {
   live mover = session.now.mover() else Site.oak
+  live winner: Site? = if session.now.outcome() is some(:chosen(site)) { site } else { none }
 
   <svg
     class="board {@mover.name}"
+    class.departed={@winner is not none}
     viewBox="128 0 744 {scene_height}"
     role="group"
     aria-label="The cluster"
@@ -25,9 +27,31 @@ pub view Board() {
       for i, (a, b) in session.now.cluster.links() key i { <Link a={a} b={b}/> }
     </g>
     <Branch round={session.now.round}/>
-    for id in 0..bee_count { <BeeButton id={id}/> }
-    for site in Site.all { <WalkingScout site={site}/> }
+    <g class="crowd">
+      for id in 0..bee_count { <BeeButton id={id}/> }
+      for site in Site.all { <WalkingScout site={site}/> }
+    </g>
+    if @winner is some(site) { <Flight site={site}/> }
   </svg>
+}
+
+// The whole swarm streams to its new home. Each bee's x and y ease differently, so she flies a
+// curve.
+view Flight(site: Site) {
+  <g id="flight" class={site.name} aria-hidden="true">
+    <circle class="beacon" cx={entrance_of(site).x} cy={entrance_of(site).y} r="30"/>
+    for id in 0..bee_count {
+      (from, to) = (place_of(id), entrance_of(site))
+      <g
+        transform="translate({from.x} {from.y})"
+        style.--across="{to.x - from.x}px"
+        style.--down="{to.y - from.y}px"
+        style.--delay="{900 + id * 17 % bee_count * 70}ms"
+      >
+        <g class="across"><g class="down"><Flyer site={site}/></g></g>
+      </g>
+    }
+  </g>
 }
 
 // The site for which one bee is pressing another, if she is.
@@ -56,9 +80,9 @@ view WalkingScout(site: Site) {
   >
     // A new key for each move plays her animation again.
     <g key={@moves.size} class.butting={@moves.last()?.is_stop else false}>
-      <g transform="translate({if site == :oak { -29 } else { 29 }} -27)"><Scout site={site}/></g>
+      <g transform="translate(0 -36)"><Scout site={site}/></g>
       if @moves.last() is some(move) {
-        <text class="cry" y="-50">
+        <text class="cry" y="-62">
           if move.is_stop { "Beep!" } else { "Waggle!" }
         </text>
       }

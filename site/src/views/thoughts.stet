@@ -9,7 +9,7 @@ pub view Thoughts() {
   live peak = @ahead.peak(:tower)
 
   <div id="thoughts" class="tower">
-    <svg viewBox="-22 -47 61 69" aria-hidden="true"><Scout site={:tower}/></svg>
+    <svg viewBox="-19 -19 38 38" aria-hidden="true"><Scout site={:tower}/></svg>
     <p><b>"{session.chosen.rival.title}: "</b><q>{words.rival_remark(@ahead)}</q></p>
     if @peak.dancing > 0 {
       <p class="sum">

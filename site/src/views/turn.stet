@@ -4,6 +4,7 @@ import ../bee { Site }
 import ../game { Game, Phase, last_round, quorum }
 import ../session
 import ../words
+import ./ending { Ending }
 
 fn headline(now: Game) -> Text {
   if now.outcome() is some(outcome) { return words.verdict(outcome) }
@@ -31,7 +32,11 @@ pub view Turn() {
     </div>
   }
   <p id="headline" role="status">{headline(session.now)}</p>
-  if not session.now.is_over() { <p id="advice"><Advice/></p> }
+  if session.now.outcome() is some(outcome) {
+    <Ending outcome={outcome}/>
+  } else {
+    <p id="advice"><Advice/></p>
+  }
 }
 
 view Advice() {

@@ -1,0 +1,30 @@
+// The final count, and what to play next.
+import ../game { Outcome, last_round }
+import ../session
+import ../setup { Rival, Setup }
+
+table step_up(rival: Rival) -> Rival? {
+  :drowsy => :keen
+  :keen   => :cunning
+  else    => none
+}
+
+pub view Ending(outcome: Outcome) {
+  match outcome {
+    :nightfall => <p id="final">"Neither site won in {last_round} rounds, so it's a draw."</p>
+    :chosen(site) => {
+      (won, lost) = (session.now.swarm.head_count(site), session.now.swarm.head_count(site.rival()))
+      <p id="final">"{won} bees danced for it, and {lost} for the {site.rival().title}."</p>
+    }
+  }
+  <div class="row">
+    if outcome == :chosen(:oak) and step_up(session.chosen.rival) is some(harder) {
+      <button class="primary" on.click={start_fresh(harder)}>"Face the {harder.name} scout"</button>
+    } else {
+      <button class="primary" on.click={start_fresh(session.chosen.rival)}>"Another swarm"</button>
+    }
+    <button on.click={session.start(session.chosen)}>"Replay this one"</button>
+  </div>
+}
+
+fn start_fresh(rival: Rival) { session.start(Setup { seed: session.random_seed(), rival }) }
