@@ -1,3 +1,4 @@
+import ./attention
 import ./bee { Site }
 import ./session
 import ./views/board { Board }
@@ -13,6 +14,10 @@ view Page() {
   <main>
     <header>
       <h1>"The Swarm Makes Up Its Mind"</h1>
+      <button disabled={not session.is_persons_turn} on.click={attention.ask_for_hint()}>
+        "Hint"
+      </button>
+      <button disabled={not session.can_undo} on.click={session.undo()}>"Undo"</button>
       <button on.click={@is_choosing = true}>"New game"</button>
     </header>
     <div class="scene"><Board/></div>

@@ -13,7 +13,8 @@ pub var chosen = setup_in_address() else Setup { seed: random_seed(), rival: :dr
 pub var history = Story(deal.new_game(@chosen.seed))
 
 pub live now = @history.now()
-pub live is_persons_turn = @now.mover() is some(site) and @chosen.rival.leaves_to_person(site)
+pub live is_persons_turn = @chosen.rival.awaits_person(@now)
+pub live can_undo = @history.last_choice(@chosen.rival) is not none
 
 // The bees to whom a person may send a scout right now.
 pub live choices: List<BeeId> = if @is_persons_turn { @now.moves() } else { [] }
@@ -35,6 +36,8 @@ pub fn start(take next: Setup) {
 pub fn play(target: BeeId) {
   if @choices.has(target) { _ = @history.play(target) }
 }
+
+pub fn undo() { @history.take_back(@chosen.rival) }
 
 task take_other_turns {
   run while not @is_persons_turn and not @now.is_over()

@@ -1,6 +1,6 @@
 // What's chosen before a game begins.
-import ./bee { Site }
 import ./deal { Seed }
+import ./game { Game }
 import ./planner { Skill }
 
 // Who plays the Bell Tower's scout. A friend has no skill, since the page doesn't play for them.
@@ -13,7 +13,8 @@ pub table Rival | title: Str      | skill: Skill? {
 
 pub fn Rival.is_computer(self) -> Bool { @skill is not none }
 
-// Whether a person moves this site's scout.
-pub fn Rival.leaves_to_person(self, site: Site) -> Bool { site == :oak or not @is_computer() }
+pub fn Rival.awaits_person(self, now: Game) -> Bool {
+  now.mover() is some(site) and (site == :oak or not @is_computer())
+}
 
 pub data Setup { seed: Seed, rival: Rival }

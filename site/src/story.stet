@@ -2,6 +2,7 @@
 import ./bee { Site }
 import ./cluster { BeeId }
 import ./game { Game }
+import ./setup { Rival }
 
 pub data Move { site: Site, target: BeeId, is_stop: Bool }
 
@@ -34,6 +35,20 @@ pub fn Story.respond(edit self) {
   var next = @now()
   next.end_round()
   @moments.push(next)
+}
+
+// The latest earlier moment at which a person had a move to make.
+pub fn Story.last_choice(self, rival: Rival) -> Size? {
+  @moments[..@moments.size - 1].find_last_where(moment => rival.awaits_person(moment))
+}
+
+pub fn Story.take_back(edit self, rival: Rival) {
+  // Undo only forgets, and leaves a person with the move.
+  claim @moments.size <= old @moments.size and @moments == (old @moments)[..@moments.size]
+  claim identical(self, old self) or rival.awaits_person(@now())
+
+  moment = @last_choice(rival) else return
+  @moments.truncate(moment + 1)
 }
 
 pub fn Story.moves(self) -> List<Move> {

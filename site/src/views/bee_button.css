@@ -5,6 +5,7 @@
 .subject .cell { fill: #fff3d614 }
 .choice .cell { fill: #fff3d624; stroke: #fff3d666 }
 .choice.subject .cell { fill: #fff3d640; stroke: #fff; stroke-width: 3 }
+.hinted .cell { fill: #9dffb040; stroke: #9dffb0; stroke-width: 5; animation: pulse 0.7s infinite alternate }
 .bee:focus-visible .cell { stroke: #fff; stroke-width: 5 }
 
 .cross { stroke: #ff5d47; stroke-width: 8; stroke-linecap: round }
@@ -16,3 +17,4 @@
 .prospect text { fill: #21150e; font-size: 16px; font-weight: 800; text-anchor: middle }
 
 @keyframes appear { from { opacity: 0; scale: 0.6 } }
+@keyframes pulse { to { stroke-opacity: 0.35 } }

@@ -19,6 +19,7 @@ pub view BeeButton(id: BeeId) {
     id="bee-{id}"
     class="bee"
     class.choice={@is_choice}
+    class.hinted={attention.hinted == id}
     class.subject={attention.subject == id}
     style.translate="{place_of(id).x}px {place_of(id).y}px"
     style.--beat="{-(id * 370 % 1600)}ms"

@@ -41,7 +41,10 @@ pub view Turn() {
 
 view Advice() {
   if attention.previewed is some(id) and session.now.mover() is some(site) {
-    <b id="deed">"{words.deed(session.now, site, id)}."</b>
+    <b id="deed">
+      if attention.hinted == id { "Hint: " }
+      "{words.deed(session.now, site, id)}."
+    </b>
     " "
     <span id="outlook">{words.consequence(attention.outlook)}</span>
     if attention.is_touching { <b>" Tap her again to go."</b> }
