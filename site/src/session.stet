@@ -1,16 +1,24 @@
 // The game that's on the page.
 import router
+import storage
 import ./cluster { BeeId }
 import ./deal { Seed }
 import ./planner
+import ./saved { Saved }
 import ./setup { Rival, Setup }
 import ./story { Story }
 
 // Each step is left on show for this long, so that people can follow it.
 const beat = 800ms
 
-pub var chosen = setup_in_address() else Setup { seed: random_seed(), rival: :drowsy }
-pub var history = Story(deal.new_game(@chosen.seed))
+// This is only read as the page opens, so each tab goes on with its own game.
+live kept = storage.slot("game", Saved {})
+
+pub var chosen = setup_in_address()
+  else @kept.value.setup
+  else Setup { seed: random_seed(), rival: :drowsy }
+
+pub var history = @kept.value.resume(@chosen)
 
 pub live now = @history.now()
 pub live is_persons_turn = @chosen.rival.awaits_person(@now)
@@ -27,17 +35,23 @@ fn setup_in_address() -> Setup? {
   Setup { seed: try Seed.of(number), rival }
 }
 
+fn save() { @kept.set(Saved.from(@chosen, @history)) }
+
 pub fn start(take next: Setup) {
   @history = Story(deal.new_game(next.seed))
   router.replace("?cluster={next.seed}&rival={next.rival.name}")
   @chosen = next
+  save()
 }
 
 pub fn play(target: BeeId) {
-  if @choices.has(target) { _ = @history.play(target) }
+  if @is_persons_turn and @history.play(target) { save() }
 }
 
-pub fn undo() { @history.take_back(@chosen.rival) }
+pub fn undo() {
+  @history.take_back(@chosen.rival)
+  save()
+}
 
 task take_other_turns {
   run while not @is_persons_turn and not @now.is_over()
@@ -50,5 +64,5 @@ task take_other_turns {
 fn move_rival() {
   skill = @chosen.rival.skill else return
   target = planner.choose(@now, skill, seed: @chosen.seed * @now.round) else return
-  _ = @history.play(target)
+  if @history.play(target) { save() }
 }

@@ -1,4 +1,5 @@
 // What's chosen before a game begins.
+import json { Json }
 import ./deal { Seed }
 import ./game { Game }
 import ./planner { Skill }
@@ -11,6 +12,8 @@ pub table Rival | title: Str      | skill: Skill? {
   friend        | "A friend"      | none
 }
 
+pub Rival is Json
+
 pub fn Rival.is_computer(self) -> Bool { @skill is not none }
 
 pub fn Rival.awaits_person(self, now: Game) -> Bool {
@@ -18,3 +21,4 @@ pub fn Rival.awaits_person(self, now: Game) -> Bool {
 }
 
 pub data Setup { seed: Seed, rival: Rival }
+pub Setup is Json

@@ -1,0 +1,26 @@
+// A game is saved as its moves. Playing them again can only lead to a legal position, whatever
+// has been done to the browser's storage.
+import json { Json }
+import ./cluster { BeeId }
+import ./deal
+import ./setup { Setup }
+import ./story { Story }
+
+pub data Saved { setup: Setup? = none, targets: List<BeeId> = [] }
+pub Saved is Json
+
+pub fn Saved.from(chosen: Setup, history: Story) -> Saved {
+  Saved { setup: chosen, targets: history.moves().map(move => move.target) }
+}
+
+// Picks up the saved game if it's the chosen one, and otherwise starts that afresh.
+pub fn Saved.resume(self, chosen: Setup) -> Story {
+  var history = Story(deal.new_game(chosen.seed))
+  if @setup != chosen { return history }
+  for target in @targets {
+    if not history.play(target) { break }
+    history.respond()
+  }
+
+  history
+}

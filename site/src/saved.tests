@@ -1,0 +1,52 @@
+import test_tabs { css, open_tab, wait }
+import ./playing { bee, bees_with, open_against, open_for_two, play_out, text_of }
+
+test "any game comes back as it was saved" (seed: deal.Seed, picks: List<u8>) {
+  chosen = Setup { seed, rival: :friend }
+  var history = Story(deal.new_game(seed))
+  for pick in picks {
+    moves = history.now().moves()
+    if moves.is_empty() { break }
+    expect history.play(moves[Int(pick) % moves.size])
+    history.respond()
+  }
+
+  expect Saved.from(chosen, history).resume(chosen) == history
+}
+
+test "a reload keeps the game, and what was undone stays undone" with test_tabs {
+  tab = open_for_two()
+  play_out(tab, [21, 12, 19])
+  tab.click("Undo")
+  tab.reload()
+  expect text_of(tab, "#round, #headline, .tally b") == "Round 2 of 24 | Bell Tower to move | 2 | 1"
+  expect bees_with(open_tab("/"), " .dancing") == [12, 21, 28]
+}
+
+test "a rival who's interrupted by a reload still makes her move" with test_tabs {
+  tab = open_against("keen")
+  tab.click(bee(21))
+  tab.reload()
+  wait(5s)
+  expect text_of(tab, "#round, [aria-current=step]") == "Round 2 of 24 | You"
+}
+
+test "two tabs play their own games at the same time" with test_tabs {
+  first = open_for_two()
+  first.click(bee(21))
+  second = open_tab("/?cluster=2&rival=friend")
+  second.click(bee(13))
+  first.click(bee(12))
+  expect bees_with(first, " .dancing") == [12, 21] and bees_with(second, " .dancing") == [13]
+}
+
+test "a damaged save is played as far as it's legal, and a bad address is ignored" with test_tabs {
+  tab = open_tab("/?cluster=0&rival=wasp")
+  expect text_of(tab, "#thoughts b") == "Drowsy scout:"
+  tab.store(:local, "game", `{"setup":{"seed":1,"rival":"friend"},"targets":[21,0,12]}`)
+  tab.reload()
+  expect bees_with(tab, " .dancing") == [21]
+  tab.store(:local, "game", "buzz")
+  tab.reload()
+  expect tab.count(css(".bee .undecided")) == 43
+}
