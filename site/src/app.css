@@ -24,3 +24,6 @@ section {
 }
 
 .chart { flex: 1 0 14rem; grid-template-rows: auto minmax(0, 1fr) auto; min-height: 0; max-height: 23rem; gap: 0.25rem }
+.tools { display: flex; gap: 0.4rem }
+.tools button { border: 1px solid var(--border); background: var(--panel); white-space: nowrap }
+.tools button:hover:enabled { border-color: var(--primary) }

@@ -1,24 +1,44 @@
+// The page's frame, and the commands in its toolbar.
+import icons { Icon }
+import widgets/shortcuts { Command }
 import ./attention
 import ./bee { Site }
 import ./session
 import ./views/board { Board }
 import ./views/chart { Chart }
+import ./views/help { Help }
 import ./views/new_game { NewGame }
 import ./views/tally { Tally }
 import ./views/thoughts { Thoughts }
 import ./views/turn { Turn }
 
-var is_choosing = false
+type Action = hint | undo | new_game | help
+type Popup = new_game | help
+
+const commands: List<Command<Action>> = [
+  Command { id: Action.hint, label: "Hint", keys: "h" },
+  Command { id: Action.undo, label: "Undo", keys: "u" },
+  Command { id: Action.new_game, label: "New game", keys: "n" },
+  Command { id: Action.help, label: "How to play", keys: "?" },
+]
+
+var popup: Popup? = none
+var listener = shortcuts.Listener()
+
+fn run(chosen: Action) {
+  match chosen {
+    :hint => attention.ask_for_hint()
+    :undo => session.undo()
+    :new_game => @popup = :new_game
+    :help => @popup = :help
+  }
+}
 
 view Page() {
-  <main>
+  <main on.keydown={if @listener.press(event, commands) is some(chosen) { run(chosen) }}>
     <header>
       <h1>"The Swarm Makes Up Its Mind"</h1>
-      <button disabled={not session.is_persons_turn} on.click={attention.ask_for_hint()}>
-        "Hint"
-      </button>
-      <button disabled={not session.can_undo} on.click={session.undo()}>"Undo"</button>
-      <button on.click={@is_choosing = true}>"New game"</button>
+      <Toolbar/>
     </header>
     <div class="scene"><Board/></div>
     <aside>
@@ -26,11 +46,27 @@ view Page() {
       <section aria-label="Head counts">
         for site in Site.all { <Tally site={site}/> }
       </section>
-      <section class="chart" aria-label="Cascades"><Chart/></section>
       if session.chosen.rival.is_computer() and not session.now.is_over() {
         <section aria-label="Your rival"><Thoughts/></section>
       }
+      <section class="chart" aria-label="Cascades"><Chart/></section>
     </aside>
-    if @is_choosing { <NewGame on.close={@is_choosing = false}/> }
+    if @popup is some(:new_game) { <NewGame on.close={@popup = none}/> }
+    if @popup is some(:help) {
+      <Help on.close={@popup = none}><shortcuts.Sheet commands={commands}/></Help>
+    }
   </main>
+}
+
+view Toolbar() {
+  <div class="tools">
+    <button disabled={not session.is_persons_turn} on.click={run(:hint)}>
+      <Icon name={icons.lightbulb}/>"Hint"
+    </button>
+    <button disabled={not session.can_undo} on.click={run(:undo)}>
+      <Icon name={icons.undo_2}/>"Undo"
+    </button>
+    <button on.click={run(:new_game)}><Icon name={icons.hexagon}/>"New game"</button>
+    <button on.click={run(:help)}><Icon name={icons.book_open}/>"How to play"</button>
+  </div>
 }

@@ -71,3 +71,27 @@ test "a rival who's left alone announces her quorum, and then gets it" {
   expect has_warned and text_of(tab, "#headline") == "The swarm flies to the Bell Tower!"
   expect tab.count(css(".choice")) == 0
 }
+
+test "the rules open from the toolbar, and the keys do nothing behind them" {
+  tab = open_for_two()
+  tab.click(bee(21))
+  tab.click("How to play")
+  expect tab.is_visible("How to sway a swarm")
+  tab.press("u")
+  tab.click("Back to the swarm")
+  expect not tab.is_visible("How to sway a swarm") and text_of(tab, ".tally b") == "1 | 0"
+}
+
+test "each shortcut does what the help says" {
+  tab = open_for_two()
+  tab.click(bee(21))
+  tab.press("u")
+  expect text_of(tab, ".tally b") == "0 | 0"
+  tab.press("h")
+  expect tab.count(css(".hinted")) == 1
+  tab.press("?")
+  expect tab.is_visible("How to sway a swarm")
+  tab.press("escape")
+  tab.press("n")
+  expect tab.is_visible("A new swarm")
+}

@@ -1,0 +1,7 @@
+.help { width: min(56rem, 100vw - 1.5rem); max-width: none }
+h2 { font: 700 1.6rem var(--font-heading); outline: none }
+h3 { margin: 0.4rem 0 0.1rem; font-size: 1rem }
+ul { display: grid; grid-template-columns: repeat(auto-fit, minmax(14rem, 1fr)); gap: 0.9rem 1.1rem; margin: 1rem 0; padding: 0; list-style: none }
+li, li p { margin: 0; font-size: 0.85rem; line-height: 1.35 }
+svg { display: block; width: 100%; height: 6rem; border-radius: 12px; background: var(--comb) }
+footer { display: flex; justify-content: end; margin-top: 0.75rem }

@@ -1,0 +1,88 @@
+// The rules, with a picture for each.
+import widgets/dialog
+import ../bee { Mood, Threshold, dance_rounds }
+import ../game { last_round, quorum }
+import ./bee_art { Scout, TaggedBee }
+
+// `children` is the list of keyboard shortcuts.
+pub view Help(on.close, children: view()) {
+  <dialog.Dialog class="help" aria-labelledby="help-title" on.close={on.close()}>
+    <h2 id="help-title" tabindex="-1" autofocus>"How to sway a swarm"</h2>
+    <p>
+      "Honeybee scouts promote nest sites by dancing, and discourage rivals with little head butts. "
+      <b>"The first site to have {quorum} bees dancing at once gets the swarm."</b>
+      " That head count is the quorum."
+    </p>
+    <ul>
+      <Rule
+        title="Start a dance"
+        moods={[:undecided, :dancing(:oak, 4), :undecided]}
+        has_scout={true}
+      >
+        "Stay put or walk up to two links, but not past the other scout. The bee you pick starts dancing, or starts afresh if she's already yours."
+      </Rule>
+      <Rule
+        title="Or silence a rival"
+        moods={[:dancing(:tower, 3), :resting, :undecided]}
+        has_scout={true}
+      >
+        "Pick one of the other site's dancers, and your scout gives her a stop signal. She quits at once, and rests for that round."
+      </Rule>
+      <Rule
+        title="Dances spread"
+        moods={[:dancing(:oak, 2), :dancing(:oak, 4), :dancing(:oak, 3)]}
+        threshold={2}
+      >
+        "Once both scouts have moved, every bee responds at the same moment. Her number is how many neighbors dancing for one site will recruit her."
+      </Rule>
+      <Rule
+        title="Ties persuade nobody"
+        moods={[:dancing(:oak, 3), :undecided, :dancing(:tower, 3)]}
+      >
+        "A bee only joins the site that has more of her neighbors. If she's pressed equally, she stays undecided."
+      </Rule>
+      <Rule title="Dancers tire" moods={[:dancing(:oak, 2), :dancing(:oak, 1), :resting]}>
+        "A dance lasts {dance_rounds} rounds, which her ring counts down. Then she rests for a round, and nobody can recruit her."
+      </Rule>
+      <Rule
+        title="Peak together"
+        moods={[:dancing(:oak, 4), :dancing(:oak, 4), :dancing(:oak, 4)]}
+        threshold={3}
+      >
+        "One cascade is never enough. Point at a lit bee to preview yours: +2 marks a bee who'd join when the swarm has responded twice."
+      </Rule>
+    </ul>
+    <p>
+      "The scouts take turns to go first, so you'll often move twice running. If both sites reach the quorum together, the larger wins, and a dead heat plays on. Night falls after round {last_round}, and that's a draw."
+    </p>
+    <details>
+      <summary>"Keyboard"</summary>
+      <p>"Tab to a lit bee, look around with the arrows, and go with Enter."</p>
+      children()
+    </details>
+    <footer><button class="primary" on.click={on.close()}>"Back to the swarm"</button></footer>
+  </dialog.Dialog>
+}
+
+// Shows three linked bees. The threshold and the scout are the middle one's.
+view Rule(
+  title: Str,
+  moods: List<Mood>,
+  threshold: Threshold = 1,
+  has_scout: Bool = false,
+  children: view(),
+) {
+  <li>
+    <svg viewBox="-140 {if has_scout { -86 } else { -64 }} 280 128" aria-hidden="true">
+      <path d="M-90 0 H90" stroke="#7d6146" stroke-width="4"/>
+      for i, mood in moods key i {
+        <g transform="translate({90 * (i - 1)} 0)">
+          <TaggedBee mood={mood} threshold={if i == 1 { threshold } else { 1 }}/>
+        </g>
+      }
+      if has_scout { <g transform="translate(0 -36)"><Scout site={:oak}/></g> }
+    </svg>
+    <h3>{title}</h3>
+    <p>children()</p>
+  </li>
+}
