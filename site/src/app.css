@@ -9,10 +9,10 @@ main {
   padding: 0.75rem 1rem 1rem;
 }
 
-header { grid-column: 1 / -1; display: flex; align-items: center; gap: 0.5rem }
+header { display: flex; flex-wrap: wrap; align-items: center; gap: 0.5rem }
 h1 { margin: 0 auto 0 0; font-size: 1.7rem }
 .scene { overflow: hidden; border-radius: 18px }
-aside { display: flex; flex-direction: column; gap: 0.6rem; overflow-y: auto }
+aside { grid-area: 1 / 2 / 3; display: flex; flex-direction: column; gap: 0.6rem; overflow-y: auto }
 
 section {
   display: grid;
@@ -23,7 +23,24 @@ section {
   background: var(--panel);
 }
 
-.chart { flex: 1 0 14rem; grid-template-rows: auto minmax(0, 1fr) auto; min-height: 0; max-height: 23rem; gap: 0.25rem }
+.chart { flex: 1 0 17rem; grid-template-rows: auto minmax(0, 1fr) auto; min-height: 0; max-height: 26rem; gap: 0.25rem }
 .tools { display: flex; gap: 0.4rem }
 .tools button { border: 1px solid var(--border); background: var(--panel); white-space: nowrap }
 .tools button:hover:enabled { border-color: var(--primary) }
+
+@media (max-height: 48rem) {
+  aside { gap: 0.4rem }
+  section { gap: 0.25rem; padding-block: 0.5rem }
+}
+
+/* In a narrow or upright window, the panels go below the scene. */
+@media (max-width: 56rem), (orientation: portrait) {
+  main { grid-template: none / minmax(0, 1fr); gap: 0.5rem; height: auto; min-height: 0; padding: 0.5rem }
+  header { justify-content: center }
+  aside { grid-area: auto }
+  h1 { margin: 0 auto; font-size: 1.35rem }
+  .tools { flex: 1 1 20rem; gap: 0.25rem }
+  .tools button { flex: auto; gap: 0.25rem; padding-inline: 0.4rem; font-size: 0.8rem }
+  .scene { width: 100%; max-height: 92dvh; aspect-ratio: 744 / 760 }
+  .chart { flex: none; height: 20rem }
+}

@@ -95,3 +95,12 @@ test "each shortcut does what the help says" {
   tab.press("n")
   expect tab.is_visible("A new swarm")
 }
+
+test "on a phone, the cluster and both head counts fit on the screen" {
+  tab = open_against("keen")
+  tab.resize(390, 800)
+  expect not tab.overflows_horizontally(css("html"))
+  counts = tab.bounding_box(css("#tally-tower"))
+  expect counts.y + counts.height <= 800.0
+  expect tab.bounding_box(bee(13)).width >= 40.0
+}
