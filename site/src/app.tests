@@ -45,6 +45,7 @@ test "a scout who lands on a rival's dancer silences her" {
   tab.click(bee(17))
   expect tab.count(css("#bee-17 .resting")) == 1
   expect text_of(tab, "#scout-oak .cry") == "Beep!"
+  expect text_of(tab, "#last-move") == "The Oak's scout silenced Freesia."
 }
 
 test "the rival follows, then leads, and nobody can move for her meanwhile" {

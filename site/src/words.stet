@@ -2,8 +2,9 @@
 import ./bee { Site }
 import ./cascades { Census }
 import ./cluster { BeeId, bee_count }
-import ./forecast { Forecast }
+import ./forecast { Forecast, horizon }
 import ./game { Game, Outcome, quorum }
+import ./story { Move }
 
 const names: List<Text> = [
   "Acacia", "Aster", "Azalea", "Basil", "Betony", "Borage", "Bramble", "Bryony", "Camellia",
@@ -23,8 +24,12 @@ pub fn deed(now: Game, site: Site, id: BeeId) -> Text {
     :undecided => "Dance for {names[id]}"
     :dancing(chosen, _) if chosen == site => "Keep {names[id]} dancing"
     :dancing(_, _) => "Stop {names[id]}"
-    :resting => "Wait beside {names[id]}"
+    :resting => "Dance in vain for {names[id]}, who's resting"
   }
+}
+
+pub fn about_move(move: Move) -> Text {
+  "The {move.site.nickname}'s scout {if move.is_stop { "silenced" } else { "danced for" }} {names[move.target]}."
 }
 
 pub fn about_bee(now: Game, id: BeeId) -> Text {
@@ -72,8 +77,13 @@ pub fn rival_remark(ahead: Forecast) -> Text {
   } else if shortfall <= peak.tiring {
     "Too many will tire. I'll be {shortfall} short in round {peak.round}."
   } else {
-    "My best will be round {peak.round}, and that's {shortfall} short."
+    "As things stand, I'll still be {shortfall} short in round {peak.round}."
   }
+}
+
+// A head count that's highest at the horizon may go higher yet, so it isn't called a peak.
+fn is_still_rising(ahead: Forecast, site: Site) -> Bool {
+  ahead.peak_step(site) == horizon and not ahead.steps[horizon].is_over()
 }
 
 // Where the cascades are heading, as a clause.
@@ -86,6 +96,10 @@ fn prospects(ahead: Forecast) -> Text {
   peaks = Site.all.filter_map(site => {
     peak = ahead.peak(site)
     if peak.total() == 0 { return none }
+    if is_still_rising(ahead, site) {
+      return "the {site.nickname} climbs to {peak.total()} by round {peak.round}"
+    }
+
     "the {site.nickname} peaks at {peak.total()} in round {peak.round}"
   })
 
@@ -110,6 +124,8 @@ pub fn about_peak(ahead: Forecast, censuses: [Census], own: Site) -> Text {
   sum = parts.map(part => "{part.size}").join(" + ")
   match parts.size {
     0 => "The {site.nickname} has no cascade to come. Each new dance starts one."
+    _ if is_still_rising(ahead, site) =>
+      "The {site.nickname} is still climbing in round {peak.round}, with {peak.total()}."
     1 => "The {site.nickname}'s one cascade peaks at {sum} in round {peak.round}."
     else =>
       "The {site.nickname}'s cascades peak together in round {peak.round}: {sum} = {peak.total()}."

@@ -1,4 +1,4 @@
-import ./fixtures { chain_game, run_of }
+import ./fixtures { chain, chain_game, run_of, swarm_of }
 
 test "the rival counts who'll tire before she says that the quorum is within reach" {
   fresh = chain_game(run_of(10, 16, :dancing(:tower, 2)))
@@ -18,4 +18,12 @@ test "a bee says who's pressing her" {
   torn = chain_game([(0, :dancing(:oak, 4)), (2, :dancing(:tower, 4))])
   expect about_bee(torn, 1) == "Aster needs 1 dancing neighbor. She's torn, with 1 for each site."
   expect about_bee(torn, 3) == "Basil needs 1 dancing neighbor. She has 1 for the Tower."
+}
+
+test "a cascade that's still growing at the horizon isn't said to peak" {
+  // Four bees are dancing at a time, until the cascade passes the fork at bee 4.
+  var forked = chain()
+  forked.link(4, 20)
+  ahead = Forecast(Game(forked, swarm_of([(0, :dancing(:oak, 4))]), 0, 42))
+  expect consequence(ahead) == "Left alone after that, the Oak climbs to 5 by round 5."
 }

@@ -40,7 +40,7 @@ pub view Chart() {
   <header>
     <h2>"Cascades"</h2>
     <small>
-      if session.now.is_over() { "The whole day" } else { "Pale bars: if no scout steps in" }
+      if session.now.is_over() { "The whole day" } else { "Faded bars: if no scout steps in" }
     </small>
   </header>
   <svg
