@@ -3,7 +3,7 @@
 .cell { fill: transparent; stroke: transparent; stroke-width: 2; stroke-linejoin: round; transition: 0.2s }
 .choice { cursor: pointer }
 .subject .cell { fill: #fff3d614 }
-.choice .cell { fill: #fff3d624; stroke: #fff3d666 }
+.choice .cell { fill: color-mix(in srgb, var(--site) 10%, #ffffff1c); stroke: color-mix(in srgb, var(--site) 40%, #ffffff90) }
 .choice.subject .cell { fill: #fff3d640; stroke: #fff; stroke-width: 3 }
 .hinted .cell { fill: #9dffb040; stroke: #9dffb0; stroke-width: 5; animation: pulse 0.7s infinite alternate }
 .bee:focus-visible .cell { stroke: #fff; stroke-width: 5 }

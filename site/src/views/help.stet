@@ -44,13 +44,13 @@ pub view Help(on.close, children: view()) {
       <Rule title="Dancers tire" moods={[:dancing(:oak, 2), :dancing(:oak, 1), :resting]}>
         "A dance lasts {dance_rounds} rounds, which her ring counts down. Then she rests for a round, and nobody can recruit her."
       </Rule>
-      <Rule
-        title="Peak together"
-        moods={[:dancing(:oak, 4), :dancing(:oak, 4), :dancing(:oak, 4)]}
-        threshold={3}
-      >
-        "One cascade is never enough. Point at a lit bee to preview yours: +2 marks a bee who'd join when the swarm has responded twice."
-      </Rule>
+      <li>
+        <StackedCascades/>
+        <h3>"Peak together"</h3>
+        <p>
+          "One dance is never enough, so time several cascades to add up. Point at a lit bee for a preview, where +2 marks a bee who'd join in two rounds."
+        </p>
+      </li>
     </ul>
     <p>
       "The scouts take turns to go first, so you'll often move twice running. If both sites reach the quorum together, the larger wins, and a dead heat plays on. Night falls after round {last_round}, and that's a draw."
@@ -85,4 +85,21 @@ view Rule(
     <h3>{title}</h3>
     <p>children()</p>
   </li>
+}
+
+view StackedCascades() {
+  <svg viewBox="-140 -116 280 128" aria-hidden="true">
+    for i, (older, newer) in [(12, 0), (28, 12), (46, 28), (50, 54), (30, 42), (10, 22)] key i {
+      <rect x={36 * i - 106} y={-older} width="32" height={older} rx="3" fill="#c77f12"/>
+      <rect
+        x={36 * i - 106}
+        y={-older - newer - 2}
+        width="32"
+        height={newer}
+        rx="3"
+        fill="#ffb627"
+      />
+    }
+    <path d="M-124 -96 H124" stroke="#fff7e2" stroke-width="2" stroke-dasharray="5 5"/>
+  </svg>
 }

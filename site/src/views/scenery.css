@@ -10,3 +10,4 @@ stop { transition: stop-color 2s }
 .sun { fill: #fffbe0; transition: transform 1.2s, opacity 2s }
 .night .sun { opacity: 0 }
 .dusk .land, .night .land, .land.dusk, .land.night { filter: brightness(var(--light)) }
+.sign { fill: #fffbe9; stroke: #3f6535; stroke-width: 5; stroke-linejoin: round; paint-order: stroke; font: italic 700 24px var(--font-heading) }

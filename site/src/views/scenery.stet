@@ -1,5 +1,6 @@
 // The sky, the branch and the two nest sites. The sun crosses the sky as the rounds go by.
 import math { pi }
+import ../bee { Site }
 import ../game { last_round }
 import ./geometry { entrance_of, scene_height, scene_width }
 
@@ -57,6 +58,8 @@ pub view Scenery(round: Int) {
         d="M-1000 740 Q-200 760 150 735 Q500 760 800 735 T2000 745 V1500 H-1000Z"
       />
     </g>
+    <text class="sign" x="256" y="726">{Site.oak.title}</text>
+    <text class="sign" x="754" y="726" text-anchor="end">{Site.tower.title}</text>
   </g>
 }
 
