@@ -4,6 +4,7 @@ small, #peak { color: var(--muted-foreground) }
 #peak { min-height: 2lh; margin: 0; font-size: 0.85rem; line-height: 1.35; text-wrap: pretty }
 svg { width: 100%; height: 100%; min-height: 0 }
 text { fill: var(--muted-foreground); font-size: 11px }
+.crowded text { font-size: 8.5px }
 .round, .total { text-anchor: middle }
 .current .round { fill: var(--foreground); font-size: 13px; font-weight: 800 }
 .total { fill: var(--site-text); stroke: var(--panel); stroke-width: 3; paint-order: stroke; font-weight: 700 }

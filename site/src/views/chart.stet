@@ -45,6 +45,7 @@ pub view Chart() {
   </header>
   <svg
     viewBox="0 0 {width} {height}"
+    class.crowded={@shown.size > 17}
     role="img"
     aria-label="Head counts by round"
     aria-describedby="peak"
