@@ -105,3 +105,28 @@ test "on a phone, the cluster and both head counts fit on the screen" {
   expect counts.y + counts.height <= 800.0
   expect tab.bounding_box(bee(13)).width >= 40.0
 }
+
+test "the head counts say who's about to tire" {
+  tab = open_for_two()
+
+  // Bee 21 has danced since round 1, while the scouts have kept 28 and 12 fresh.
+  play_out(tab, [21, 12, 12, 28, 28, 12])
+  expect text_of(tab, ".tally b") == "2 | 1"
+  expect text_of(tab, "#tally-oak small") == "1 tires this round"
+  expect tab.count(css("#tally-oak .tiring")) == 1 and tab.count(css("#tally-tower .tiring")) == 0
+}
+
+test "the rival's sum counts the dancers who will tire" {
+  tab = open_against("keen")
+
+  // She has bees 27, 32, 33, 38 and 42. In round 4, bee 27 tires, and 32, 38 and 42 recruit 37.
+  tab.store(:local, "game", `{"setup":{"seed":1,"rival":"keen"},"targets":[6,27,33,6,6,38,32]}`)
+  tab.reload()
+  expect text_of(tab, "#thoughts .sum") == "5 dancing − 1 to tire + 1 to join = 5"
+  expect text_of(tab, "#thoughts q") == "As things stand, I'll still be 13 short in round 4."
+}
+
+test "random clicks, keys and reloads don't break the page" {
+  set_time_limit(3m)
+  open_against(each("drowsy", "friend")).run_random_steps(120)
+}

@@ -1,0 +1,27 @@
+import test_tabs { BrowserTab, css }
+import ../playing { open_for_two, play_out }
+
+with test_tabs
+
+fn is_perched(tab: BrowserTab, site: Site, id: Int) -> Bool {
+  tab.bounding_box(css("#scout-{site.name} .badge-disc"))
+    .overlaps(tab.bounding_box(css("#bee-{id} .glow")))
+}
+
+test "each scout is drawn on the bee that she went to" {
+  tab = open_for_two()
+  tab.set_reduced_motion(true)
+  play_out(tab, [28, 5])
+  expect is_perched(tab, :oak, 28) and is_perched(tab, :tower, 5)
+}
+
+test "links join the right bees, and a dance flows outward along them" {
+  tab = open_for_two()
+  play_out(tab, [13])
+
+  // Bee 13 is at (199, 300). Her neighbors are bee 6, above her, and bee 21, below.
+  expect tab.count(css(`.bond[x1="242"][y1="224"][x2="199"][y2="300"]`)) == 1
+  expect tab.count(css(".urging")) == 2
+  expect tab.count(css(`.urging.oak[d="M199 300 L242 224"]`)) == 1
+  expect tab.count(css(`.urging.oak[d="M199 300 L242 376"]`)) == 1
+}
