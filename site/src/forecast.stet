@@ -18,6 +18,12 @@ pub fn Forecast.new(take start: Game) -> Forecast {
   claim result.steps[0] == start
   claim result.steps.size == horizon + 1 or result.steps[result.steps.size - 1].is_over()
 
+  // It never looks past a win, so a quorum that comes second doesn't count.
+  claim every n in 1..result.steps.size { not result.steps[n - 1].is_over() }
+  claim every n in 0..result.steps.size {
+    result.steps[n].round == start.round + n and result.steps[n].cluster == start.cluster
+  }
+
   var steps: List<Game> = [start]
   while steps.size <= horizon and not steps[steps.size - 1].is_over() {
     var next = steps[steps.size - 1]

@@ -75,6 +75,18 @@ pub fn Game.mover(self) -> Site? {
 
 // A scout stays put or walks up to two links, but not onto or past the other scout.
 pub fn Game.can_reach(self, site: Site, target: BeeId) -> Bool {
+  spec here = @scout(site)
+  spec taken = @scout(site.rival())
+  spec is_two_away = any middle in 0..bee_count {
+    middle != taken
+      and @cluster.bees[here].neighbors.has(middle)
+      and @cluster.bees[middle].neighbors.has(target)
+  }
+
+  claim result
+    == (target != taken
+      and (target == here or @cluster.bees[here].neighbors.has(target) or is_two_away))
+
   (from, blocked) = (@scout(site), @scout(site.rival()))
   if target == blocked { return false }
   target == from or @cluster.bees[from].neighbors.any(step => {
@@ -109,6 +121,10 @@ pub fn Game.play(edit self, target: BeeId) -> Bool {
   claim result == (old self).is_legal(target)
   claim if not result { identical(self, old self) }
   claim if (old self).is_over() { not result }
+
+  // A move uses up the scout's turn, and changes only her place and the bee that she visits.
+  claim if result { Int(@phase) == Int(old @phase) + 1 }
+  claim @round == old @round and identical(@cluster, old @cluster)
   claim if result and (old self).mover() is some(site) {
     @scout(site) == target
       and @scout(site.rival()) == (old self).scout(site.rival())

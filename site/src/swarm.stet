@@ -32,6 +32,14 @@ pub fn Swarm.next(self, cluster: Cluster) -> Swarm {
     result.moods[id] == @moods[id].next(cluster.bees[id].threshold, @pressure_on(id, cluster))
   }
 
+  // A bee who's pressed equally by both sides stays undecided.
+  claim every id in 0..bee_count {
+    if @moods[id] == :undecided
+        and @pressure_on(id, cluster).oak == @pressure_on(id, cluster).tower {
+      result.moods[id] == :undecided
+    }
+  }
+
   // Persuasion never jumps: a site's dancer was dancing for it already, or had a neighbor who was.
   claim every id in 0..bee_count {
     every site: Site {
