@@ -23,3 +23,13 @@ test "a win in the middle of a round is counted once" {
   won = near.after(0)
   expect follow([near, won, won]).map(census => (census.round, census.total(:oak))) == [(1, 18)]
 }
+
+test "a bee who's recruited by two cascades joins the newer" {
+  var played = Story(chain_game([], threshold: 2))
+  for target in [0, 42, 42, 2] {
+    expect played.play(target)
+    played.respond()
+  }
+
+  expect follow(played.moments)[1].for_site(:oak).map(one => one.size) == [1, 2]
+}

@@ -18,6 +18,16 @@ test "a bee says who's pressing her" {
   torn = chain_game([(0, :dancing(:oak, 4)), (2, :dancing(:tower, 4))])
   expect about_bee(torn, 1) == "Aster needs 1 dancing neighbor. She's torn, with 1 for each site."
   expect about_bee(torn, 3) == "Basil needs 1 dancing neighbor. She has 1 for the Tower."
+
+  var forked = chain()
+  forked.link(1, 3)
+  swayed = Game(
+    forked,
+    swarm_of(run_of(0, 1, :dancing(:oak, 4)) + run_of(2, 2, :dancing(:tower, 4))),
+    0,
+    42,
+  )
+  expect about_bee(swayed, 1).ends_with("She has 1 for the Oak and 2 for the Tower.")
 }
 
 test "a cascade that's still growing at the horizon isn't said to peak" {

@@ -12,6 +12,7 @@ test "the chart has the rounds that were played, and then the forecast" {
   // Bee 21 recruits 28. Bee 20 recruits 27, who recruits 33 a round later.
   expect text_of(tab, ".bar.oak .total") == "2 | 2 | 2 | 1"
   expect text_of(tab, ".bar.tower .total") == "2 | 3 | 3 | 2 | 1"
+  expect text_of(tab, "#peak") == "The Tower's one cascade peaks at 3 in round 2."
 
   // Two bees are 2/18 of the 90 units from the lane's edge, at 104, up to the quorum's line.
   first = css(".column:not(.forecast) .oak rect")
@@ -27,5 +28,12 @@ test "a previewed dance is stacked on the cascade that's already running" {
   // Bee 34 recruits 39.
   tab.hover(bee(34))
   expect text_of(tab, ".current .oak .total") == "4" and tab.count(css(".current .oak rect")) == 2
+  expect tab.attribute(css(".current .oak .shade-2"), "y") == "84"
   expect text_of(tab, "#peak") == "The Oak's cascades peak together in round 2: 2 + 2 = 4."
+}
+
+test "in a long game, the oldest rounds make way for the forecast" {
+  tab = open_for_two()
+  for _ in 0..4 { play_out(tab, [6, 12, 12, 6]) }
+  expect text_of(tab, ".column .round") == "3 | 4 | 5 | 6 | 7 | 8 | 9 | 10 | 11 | 12 | 13"
 }
