@@ -61,7 +61,9 @@ pub fn Forecast.reckon(self, site: Site, step: Size) -> Reckoning {
     joining += recruits(@steps[n + 1].swarm, site)
   }
 
-  Reckoning { round: @steps[0].round + step - 1, dancing, tiring, joining }
+  // A game that was won by a scout's own dance never got to the end of its round.
+  round = if @steps[step].phase == :lead { @steps[step].round - 1 } else { @steps[step].round }
+  Reckoning { round, dancing, tiring, joining }
 }
 
 // Whether the site's cascades will win the swarm as they stand.

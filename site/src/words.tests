@@ -37,3 +37,10 @@ test "a cascade that's still growing at the horizon isn't said to peak" {
   ahead = Forecast(Game(forked, swarm_of([(0, :dancing(:oak, 4))]), 0, 42))
   expect consequence(ahead) == "Left alone after that, the Oak climbs to 5 by round 5."
 }
+
+test "a win by a scout's own dance is summed up in the round of that dance" {
+  near = chain_game(run_of(1, 17, :dancing(:oak, 4)))
+  won = near.after(0)
+  expect about_peak(Forecast(won), cascades.follow([near, won]), :oak)
+    == "The Oak's cascades peak together in round 1: 17 + 1 = 18."
+}
