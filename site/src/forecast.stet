@@ -16,7 +16,8 @@ pub type Forecast { pub readonly steps: List<Game> }
 // Looks as far as the horizon, or the end of the game.
 pub fn Forecast.new(take start: Game) -> Forecast {
   claim result.steps[0] == start
-  claim result.steps.size == horizon + 1 or result.steps[result.steps.size - 1].is_over()
+  claim result.steps.size <= 6
+  claim result.steps.size == 6 or result.steps[result.steps.size - 1].is_over()
 
   // It never looks past a win, so a quorum that comes second doesn't count.
   claim every n in 1..result.steps.size { not result.steps[n - 1].is_over() }

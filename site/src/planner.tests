@@ -1,5 +1,6 @@
 import ./deal
 import ./fixtures { chain_game, run_of }
+import ./setup { Rival }
 
 test "even a careless scout takes a win" (seed: u8) {
   near = chain_game(run_of(2, 17, :dancing(:oak, 1)), oak_scout: 3)
@@ -39,14 +40,15 @@ test "pruning doesn't change a score" {
   expect search(start, :oak, 3, -win_score, win_score) == plain_minimax(start, :oak, 3)
 }
 
-// Plays six clusters from each side, and gives the first skill's wins less its losses.
-fn margin(ours: Skill, theirs: Skill) -> Int {
+// Plays six clusters from each side, and gives the first rival's wins less its losses.
+fn margin(ours: Rival, theirs: Rival) -> Int {
   var lead = 0
   for seed in 1..=6 {
     for side in Site.all {
       var played = deal.new_game(seed)
       while not played.is_over() {
-        skill = if played.mover() == side { ours } else { theirs }
+        player = if played.mover() == side { ours } else { theirs }
+        skill = player.skill else panic("both are computers")
         if choose(played, skill, seed: seed + played.round) is some(target) {
           played = played.after(target)
         } else {
@@ -65,6 +67,6 @@ fn margin(ours: Skill, theirs: Skill) -> Int {
 
 test "care beats carelessness, and foresight beats care" {
   set_time_limit(120s)
-  expect margin(Skill { depth: 1 }, Skill { depth: 1, shortlist: 5 }) >= 4
-  expect margin(Skill { depth: 3 }, Skill { depth: 1 }) >= 4
+  expect margin(:keen, :drowsy) >= 4
+  expect margin(:cunning, :keen) >= 4
 }
