@@ -1,7 +1,7 @@
 header { display: flex; justify-content: space-between; align-items: baseline }
 h2 { margin: 0; font-size: 1.1rem }
 small, #peak { color: var(--muted-foreground) }
-#peak { min-height: 2lh; margin: 0; font-size: 0.85rem; line-height: 1.35; text-wrap: pretty }
+#peak { min-height: 2lh; margin: 0; font-size: 0.85rem; line-height: 1.35; text-wrap: balance }
 svg { width: 100%; height: 100%; min-height: 0 }
 text { fill: var(--muted-foreground); font-size: 11px }
 .crowded text { font-size: 8.5px }
