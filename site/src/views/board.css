@@ -15,7 +15,7 @@
   stroke-width: 6;
   stroke-linecap: round;
   stroke-dasharray: 0.1 10;
-  animation: flow 0.6s linear infinite;
+  animation: flow 0.6s linear 12;
 }
 
 .walker { pointer-events: none; transition: translate 0.4s ease-in-out }
@@ -38,7 +38,7 @@
 .departed .crowd, .departed .huddle { animation: fade-away 7s 0.9s }
 .across { animation: across 2.2s var(--delay) cubic-bezier(0.5, -0.7, 0.5, 1.3) }
 .down { opacity: 0; animation: down 2.2s var(--delay) cubic-bezier(0.6, -0.5, 0.7, 1) }
-.beacon { fill: var(--site); opacity: 0; transform-box: fill-box; transform-origin: center; animation: beacon 2s infinite }
+.beacon { fill: var(--site); opacity: 0; transform-box: fill-box; transform-origin: center; animation: beacon 2s 4 }
 #flight { pointer-events: none }
 
 @keyframes fade-away { 25%, 75% { opacity: 0.12 } }
