@@ -1,6 +1,7 @@
 // Steps and questions that the page tests share.
 import test_tabs { BrowserTab, css, open_tab, wait }
 import ./cluster { bee_count }
+import ./words
 
 // Opens cluster 1 for two players. On its left edge are two linked pairs of bees who each need one
 // dancing neighbor: 21 and 28, and 34 and 39. Their mirror images are 27 and 33, and 38 and 42.
@@ -21,6 +22,17 @@ pub fn play_out(tab: BrowserTab, targets: [Int]) {
   tab.hover(css("h1"))
 }
 
+pub fn id_of(name: Str) -> Int {
+  List.filled_by(bee_count, id => words.name_of(id)).find(name) else panic("no bee has that name")
+}
+
+// Opens a game between friends, and plays moves that are listed as in "Holly Iris".
+pub fn open_after(cluster: Int, moves: Str) -> BrowserTab {
+  tab = open_tab("/?cluster={cluster}&rival=friend")
+  play_out(tab, moves.words().list().map(name => id_of(name)))
+  tab
+}
+
 // The bees that match the end of a selector, such as ".choice" or " .resting".
 pub fn bees_with(tab: BrowserTab, selector: Str) -> List<Int> {
   List.filled_by(bee_count, id => id).filter(id => tab.count(css("#bee-{id}{selector}")) > 0)
@@ -30,3 +42,6 @@ pub fn text_of(tab: BrowserTab, selector: Str) -> Text { tab.texts(css(selector)
 
 // Both scouts' moves in a game on cluster 1 that the Oak wins by 18 to 9, at the end of round 5.
 pub const oak_victory = [0, 5, 12, 15, 17, 10, 8, 26, 37, 23]
+
+// Three rounds on cluster 101, after which the Tower has 6 dancers, and then 5, 4, 2, 1 and 1.
+pub const tower_decline = "Acacia Lilac Laurel Erica Bryony Sorrel"

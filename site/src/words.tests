@@ -44,3 +44,13 @@ test "a win by a scout's own dance is summed up in the round of that dance" {
   expect about_peak(Forecast(won), cascades.follow([near, won]), :oak)
     == "The Oak's cascades peak together in round 1: 17 + 1 = 18."
 }
+
+test "a site that wins a dead heat by losing fewer dancers isn't said to peak" {
+  // Both have 19, and each recruits one. Two of the Oak's tire, and three of the Tower's.
+  oak = run_of(0, 2, :dancing(:oak, 1)) + run_of(2, 17, :dancing(:oak, 2))
+  tower = run_of(24, 16, :dancing(:tower, 2)) + run_of(40, 3, :dancing(:tower, 1))
+  ahead = Forecast(chain_game(oak + tower))
+  expect about_peak(ahead, cascades.follow(ahead.steps), each(Site.oak, Site.tower))
+    == "The Oak wins the swarm in round 1, with 18."
+  expect consequence(ahead) == "Left alone after that, the Oak wins the swarm in round 1."
+}

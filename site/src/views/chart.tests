@@ -1,5 +1,5 @@
 import test_tabs { css }
-import ../playing { bee, open_for_two, play_out, text_of }
+import ../playing { bee, id_of, open_after, open_for_two, play_out, text_of, tower_decline }
 
 with test_tabs
 
@@ -36,4 +36,30 @@ test "in a long game, the oldest rounds make way for the forecast" {
   tab = open_for_two()
   for _ in 0..4 { play_out(tab, [6, 12, 12, 6]) }
   expect text_of(tab, ".column .round") == "3 | 4 | 5 | 6 | 7 | 8 | 9 | 10 | 11 | 12 | 13"
+}
+
+test "a site that's losing dancers fades, in the caption and in a preview" {
+  tab = open_after(101, tower_decline)
+  expect text_of(tab, ".forecast .tower .total") == "5 | 4 | 2 | 1 | 1"
+  expect text_of(tab, "#peak") == "The Tower fades from 6 to 1 by round 7."
+  tab.hover(bee(id_of("Olive")))
+  expect text_of(tab, "#advice")
+    == "Keep Olive dancing. Left alone after that, the Oak climbs to 10 by round 8, and the Tower fades from 6 to 1 by round 7."
+}
+
+test "a site that holds its head count for a round still peaks" {
+  tab = open_after(101, tower_decline)
+  tab.hover(bee(id_of("Lilac")))
+  expect text_of(tab, "#peak") == "The Tower's cascades peak together in round 4: 3 + 3 = 6."
+}
+
+test "a site fades to nothing by the first round in which it has no dancers" {
+  tab = open_after(1, "Bramble Heather Pansy Aster Bryony Hazel")
+  expect text_of(tab, "#peak") == "The Tower fades from 4 to 0 by round 6."
+}
+
+test "a site that rallies, but not to what it has, fades to its lowest count" {
+  tab = open_after(1, "Acacia Pansy Sage Erica Daisy Rose Ivy Bramble")
+  expect text_of(tab, ".forecast .oak .total") == "7 | 5 | 4 | 5 | 8"
+  expect text_of(tab, "#peak") == "The Oak fades from 9 to 4 by round 7."
 }
