@@ -92,6 +92,23 @@ pub fn Forecast.peak_step(self, site: Site) -> Size {
 
 pub fn Forecast.peak(self, site: Site) -> Reckoning { @reckon(site, @peak_step(site)) }
 
+// Where a site's head count is heading, with the sum for the round that shows it.
+pub type Trend = climbs(Reckoning) | peaks(Reckoning) | dies_out
+
+pub fn Forecast.trend(self, site: Site) -> Trend {
+  spec now = @steps[0].swarm.head_count(site)
+
+  // No site is promised a peak or a climb that's below what it already has.
+  claim if result is :climbs(top) | :peaks(top) { top.total() >= now }
+
+  peak = @peak(site)
+  if peak.total() == 0 { return :dies_out }
+
+  // A head count that's highest at the horizon may go higher yet, so it isn't called a peak.
+  is_rising = @peak_step(site) == horizon and not @steps[horizon].is_over()
+  if is_rising { :climbs(peak) } else { :peaks(peak) }
+}
+
 // The first step at which a bee is dancing, and for which site.
 pub fn Forecast.first_dance(self, id: BeeId) -> (Int, Site)? {
   for n, step in @steps {

@@ -2,7 +2,7 @@
 import ./bee { Site }
 import ./cascades { Census }
 import ./cluster { BeeId, bee_count }
-import ./forecast { Forecast, horizon }
+import ./forecast { Forecast, Reckoning, Trend }
 import ./game { Game, Outcome, quorum }
 import ./story { Move }
 
@@ -81,9 +81,13 @@ pub fn rival_remark(ahead: Forecast) -> Text {
   }
 }
 
-// A head count that's highest at the horizon may go higher yet, so it isn't called a peak.
-fn is_still_rising(ahead: Forecast, site: Site) -> Bool {
-  ahead.peak_step(site) == horizon and not ahead.steps[horizon].is_over()
+// What follows a site's name in a clause about its trend.
+fn course(trend: Trend) -> Text {
+  match trend {
+    :climbs(top) => "climbs to {top.total()} by round {top.round}"
+    :peaks(top) => "peaks at {top.total()} in round {top.round}"
+    :dies_out => "has no cascade to come"
+  }
 }
 
 // Where the cascades are heading, as a clause.
@@ -93,17 +97,13 @@ fn prospects(ahead: Forecast) -> Text {
     return "the {winner.nickname} wins the swarm in round {ahead.peak(winner).round}"
   }
 
-  peaks = Site.all.filter_map(site => {
-    peak = ahead.peak(site)
-    if peak.total() == 0 { return none }
-    if is_still_rising(ahead, site) {
-      return "the {site.nickname} climbs to {peak.total()} by round {peak.round}"
-    }
-
-    "the {site.nickname} peaks at {peak.total()} in round {peak.round}"
+  clauses = Site.all.filter_map(site => {
+    trend = ahead.trend(site)
+    if trend == :dies_out { return none }
+    "the {site.nickname} {course(trend)}"
   })
 
-  if peaks.is_empty() { "the dancing dies out" } else { peaks.join(", and ") }
+  if clauses.is_empty() { "the dancing dies out" } else { clauses.join(", and ") }
 }
 
 pub fn consequence(ahead: Forecast) -> Text {
@@ -118,16 +118,22 @@ pub fn about_peak(ahead: Forecast, censuses: [Census], own: Site) -> Text {
   }
 
   site = Site.all.first_where(one => ahead.is_within_reach(one)) else own
-  peak = ahead.peak(site)
+  trend = ahead.trend(site)
+  match trend {
+    :climbs(top) =>
+      "The {site.nickname} is still climbing in round {top.round}, with {top.total()}."
+    :peaks(top) => sum_of_cascades(site, top, censuses)
+    :dies_out => "The {site.nickname} {course(trend)}. Each new dance starts one."
+  }
+}
+
+fn sum_of_cascades(site: Site, peak: Reckoning, censuses: [Census]) -> Text {
   parts =
     censuses.filter(census => census.round == peak.round).flat_map(census => census.for_site(site))
   sum = parts.map(part => "{part.size}").join(" + ")
-  match parts.size {
-    0 => "The {site.nickname} has no cascade to come. Each new dance starts one."
-    _ if is_still_rising(ahead, site) =>
-      "The {site.nickname} is still climbing in round {peak.round}, with {peak.total()}."
-    1 => "The {site.nickname}'s one cascade peaks at {sum} in round {peak.round}."
-    else =>
-      "The {site.nickname}'s cascades peak together in round {peak.round}: {sum} = {peak.total()}."
+  if parts.size == 1 {
+    "The {site.nickname}'s one cascade peaks at {sum} in round {peak.round}."
+  } else {
+    "The {site.nickname}'s cascades peak together in round {peak.round}: {sum} = {peak.total()}."
   }
 }

@@ -1,4 +1,6 @@
+import ./deal
 import ./fixtures { chain, chain_game, run_of, swarm_of }
+import ./story { Story }
 
 test "the rival counts who'll tire before she says that the quorum is within reach" {
   fresh = chain_game(run_of(10, 16, :dancing(:tower, 2)))
@@ -53,4 +55,39 @@ test "a site that wins a dead heat by losing fewer dancers isn't said to peak" {
   expect about_peak(ahead, cascades.follow(ahead.steps), each(Site.oak, Site.tower))
     == "The Oak wins the swarm in round 1, with 18."
   expect consequence(ahead) == "Left alone after that, the Oak wins the swarm in round 1."
+}
+
+// The words for a fading site, straight from the rule in README.md. It's none for any other site.
+fn plain_fading(ahead: Forecast, site: Site) -> Text? {
+  if ahead.steps.any(step => step.outcome() is some(:chosen(_))) { return none }
+  now = ahead.steps[0].swarm.head_count(site)
+  counts = ahead.steps[1..].map(step => step.swarm.head_count(site))
+  if counts.any(count => count >= now) or counts.all(count => count == 0) { return none }
+  lowest = try counts.min()
+  round = ahead.steps[0].round + try counts.find(lowest)
+  "{site.nickname} fades from {now} to {lowest} by round {round}"
+}
+
+test "a site is said to fade exactly when it's fading" (seed: deal.Seed, picks: [u8; 48]) {
+  var played = Story(deal.new_game(seed))
+  for pick in picks {
+    moves = played.now().moves()
+    if moves.is_empty() { break }
+    expect played.play(moves[Int(pick) % moves.size])
+    played.respond()
+  }
+
+  for moment in played.moments {
+    ahead = Forecast(moment)
+    (censuses, preview) = (cascades.follow(ahead.steps), consequence(ahead))
+    for site in Site.all {
+      caption = about_peak(ahead, censuses, site)
+      if plain_fading(ahead, site) is some(fading) {
+        expect caption == "The {fading}."
+        expect preview.contains("the {fading},") or preview.ends_with("the {fading}.")
+      } else {
+        expect not caption.contains("fades") and not preview.contains("{site.nickname} fades")
+      }
+    }
+  }
 }
