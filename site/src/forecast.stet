@@ -80,6 +80,10 @@ pub fn Forecast.is_within_reach(self, site: Site) -> Bool {
 // The step at which the site wins, or else the first step to come at which it's largest.
 pub fn Forecast.peak_step(self, site: Site) -> Size {
   claim result < @steps.size
+  claim result >= 1 or @steps.size == 1
+  claim @is_within_reach(site) or every n in 1..@steps.size {
+    @steps[n].swarm.head_count(site) <= @steps[result].swarm.head_count(site)
+  }
 
   var peak = @steps.size - 1
   if @is_within_reach(site) { return peak }
@@ -92,17 +96,58 @@ pub fn Forecast.peak_step(self, site: Site) -> Size {
 
 pub fn Forecast.peak(self, site: Site) -> Reckoning { @reckon(site, @peak_step(site)) }
 
-// Where a site's head count is heading, with the sum for the round that shows it.
-pub type Trend = climbs(Reckoning) | peaks(Reckoning) | dies_out
+// The first step to come at which the site is smallest.
+fn Forecast.trough_step(self, site: Site) -> Size {
+  claim result < @steps.size
+  claim result >= 1 or @steps.size == 1
+  claim every n in 1..@steps.size {
+    @steps[n].swarm.head_count(site) >= @steps[result].swarm.head_count(site)
+  }
 
+  var trough = @steps.size - 1
+  for n in reverse 1..@steps.size {
+    if @steps[n].swarm.head_count(site) <= @steps[trough].swarm.head_count(site) { trough = n }
+  }
+
+  trough
+}
+
+// Where a site's head count is heading, with the sum for the round that shows it. A site outlasts
+// its rival if it wins with fewer dancers than it has now, as it can after a dead heat.
+pub type Trend =
+  | climbs(Reckoning)
+  | peaks(Reckoning)
+  | fades(Reckoning)
+  | outlasts(Reckoning)
+  | dies_out
+
+// Once a win is in sight, only the winner has a trend.
 pub fn Forecast.trend(self, site: Site) -> Trend {
+  proved require not @is_within_reach(site.rival())
   spec now = @steps[0].swarm.head_count(site)
 
   // No site is promised a peak or a climb that's below what it already has.
   claim if result is :climbs(top) | :peaks(top) { top.total() >= now }
 
+  // A site fades exactly when nobody wins, and it stays below its count without dying out at once.
+  claim (result is :fades(_))
+    == (@steps[@steps.size - 1].outcome() is not some(:chosen(_))
+      and (every n in 1..@steps.size { @steps[n].swarm.head_count(site) < now })
+      and (any n in 1..@steps.size { @steps[n].swarm.head_count(site) > 0 }))
+
+  // It fades from its count now to the lowest that's forecast.
+  claim if result is :fades(low) {
+    low.dancing == now
+      and (every n in 1..@steps.size { low.total() <= @steps[n].swarm.head_count(site) })
+      and (any n in 1..@steps.size { low.total() == @steps[n].swarm.head_count(site) })
+  }
+
   peak = @peak(site)
   if peak.total() == 0 { return :dies_out }
+  if peak.total() < peak.dancing {
+    if @is_within_reach(site) { return :outlasts(peak) }
+    return :fades(@reckon(site, @trough_step(site)))
+  }
 
   // A head count that's highest at the horizon may go higher yet, so it isn't called a peak.
   is_rising = @peak_step(site) == horizon and not @steps[horizon].is_over()

@@ -86,6 +86,8 @@ fn course(trend: Trend) -> Text {
   match trend {
     :climbs(top) => "climbs to {top.total()} by round {top.round}"
     :peaks(top) => "peaks at {top.total()} in round {top.round}"
+    :fades(low) => "fades from {low.dancing} to {low.total()} by round {low.round}"
+    :outlasts(last) => "wins the swarm in round {last.round}, with {last.total()}"
     :dies_out => "has no cascade to come"
   }
 }
@@ -111,7 +113,7 @@ pub fn consequence(ahead: Forecast) -> Text {
   "{lead_in}, {prospects(ahead)}."
 }
 
-// How the cascades add up at a peak. It's the winner's if one is in sight, and otherwise `own`'s.
+// The chart's caption. It's about the winner if one is in sight, and otherwise about `own`.
 pub fn about_peak(ahead: Forecast, censuses: [Census], own: Site) -> Text {
   if ahead.steps[0].outcome() is some(:nightfall) {
     return "Neither site's cascades carried the day."
@@ -123,6 +125,7 @@ pub fn about_peak(ahead: Forecast, censuses: [Census], own: Site) -> Text {
     :climbs(top) =>
       "The {site.nickname} is still climbing in round {top.round}, with {top.total()}."
     :peaks(top) => sum_of_cascades(site, top, censuses)
+    :fades(_) | :outlasts(_) => "The {site.nickname} {course(trend)}."
     :dies_out => "The {site.nickname} {course(trend)}. Each new dance starts one."
   }
 }

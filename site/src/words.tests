@@ -57,6 +57,19 @@ test "a site that wins a dead heat by losing fewer dancers isn't said to peak" {
   expect consequence(ahead) == "Left alone after that, the Oak wins the swarm in round 1."
 }
 
+test "a site whose dancers all tire at once has no cascade to come, and doesn't fade" {
+  ahead = Forecast(chain_game(run_of(0, 3, :dancing(:oak, 1)), threshold: 2))
+  expect about_peak(ahead, cascades.follow(ahead.steps), :oak)
+    == "The Oak has no cascade to come. Each new dance starts one."
+  expect consequence(ahead) == "Left alone after that, the dancing dies out."
+}
+
+test "a preview counts from just after its stop signal" {
+  before = chain_game(run_of(0, 3, :dancing(:tower, 2)) + [(3, :dancing(:tower, 1))], threshold: 2)
+  expect consequence(Forecast(before.after(0)))
+    == "Left alone after that, the Tower fades from 3 to 0 by round 2."
+}
+
 // The words for a fading site, straight from the rule in README.md. It's none for any other site.
 fn plain_fading(ahead: Forecast, site: Site) -> Text? {
   if ahead.steps.any(step => step.outcome() is some(:chosen(_))) { return none }
