@@ -1,5 +1,5 @@
-import test_tabs { css, wait }
-import ./playing { bee, bees_with, open_for_two, play_out, text_of }
+import test_tabs { BrowserTab, css, wait }
+import ./playing { bee, bees_with, id_of, open_against, open_for_two, play_out, text_of }
 
 with test_tabs
 
@@ -41,4 +41,66 @@ test "the arrows move among the bees, and Enter plays" {
   tab.press("enter")
   wait(1s)
   expect bees_with(tab, " .dancing") == [7]
+}
+
+fn tap_new_game(tab: BrowserTab, cluster: Int) {
+  tab.tap("New game")
+  tab.type(css("#seed"), "{cluster}")
+  tab.tap("Start")
+}
+
+test "a new game forgets the bee that a finger chose, even on the same cluster" {
+  tab = open_against("keen")
+  tab.tap(bee(id_of("Holly")))
+  tap_new_game(tab, each(2, 1))
+  expect tab.count(css("#deed, .prospect, .subject")) == 0
+  tab.tap(bee(id_of("Holly")))
+  expect text_of(tab, "#deed") == "Dance for Holly." and text_of(tab, ".tally b") == "0 | 0"
+}
+
+test "Undo forgets the bee that a finger chose" {
+  tab = open_against("keen")
+  for _ in 0..2 { tab.tap(bee(id_of("Holly"))) }
+  wait(3s)
+  advice = text_of(tab, "#advice")
+  tab.tap(bee(id_of("Daisy")))
+  tab.tap("Undo")
+  expect tab.count(css("#deed, .prospect, .subject")) == 0
+  tab.tap(bee(id_of("Daisy")))
+  expect text_of(tab, "#deed") == "Dance for Daisy." and text_of(tab, ".tally b") == "0 | 0"
+  expect advice.ends_with(" Tap a lit bee to see what would follow.")
+}
+
+test "a tap during the rival's turn doesn't count as the first tap of the player's" {
+  tab = open_against("keen")
+  for _ in 0..3 { tab.tap(bee(id_of("Holly"))) }
+  wait(3s)
+  tab.tap(bee(id_of("Holly")))
+  expect text_of(tab, "#deed") == "Keep Holly dancing."
+}
+
+test "one tap takes a hint that was just asked for, but not one that Undo brought back" {
+  tab = open_for_two()
+  tab.tap("Hint")
+  tab.tap(css(".hinted"))
+  expect text_of(tab, ".tally b") == "1 | 0"
+  tab.tap("Undo")
+  expect not tab.is_visible("Tap her to go.")
+  tab.tap(css(".hinted"))
+  expect text_of(tab, ".tally b") == "0 | 0" and tab.is_visible("Tap her to go.")
+  tab.tap(css(".hinted"))
+  expect text_of(tab, ".tally b") == "1 | 0"
+}
+
+test "a finger is told to tap, wherever it touched, and a mouse to point" {
+  tab = open_for_two()
+  play_out(tab, [21, 12])
+  tab.tap("How to play")
+  expect tab.has_text(css(".help"), "Tap a lit bee for a preview")
+  tab.tap("Back to the swarm")
+  expect text_of(tab, "#advice").ends_with(" Tap a lit bee to see what would follow.")
+  tab.click("How to play")
+  expect tab.has_text(css(".help"), "Point at a lit bee for a preview")
+  tab.click("Back to the swarm")
+  expect text_of(tab, "#advice").ends_with(" Point at a lit bee to see what would follow.")
 }
