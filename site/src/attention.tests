@@ -104,3 +104,45 @@ test "a finger is told to tap, wherever it touched, and a mouse to point" {
   tab.click("Back to the swarm")
   expect text_of(tab, "#advice").ends_with(" Point at a lit bee to see what would follow.")
 }
+
+// With only two bees, taps often fall on the same one. Daisy is also the first hint.
+type Gesture = holly | daisy | hint | undo | undo_key | new_game | pause
+
+test "a tap plays just the bee that was chosen since the game last changed" (
+  gestures: [Gesture; 16],
+) {
+  set_time_limit(3m)
+  tab = open_against("keen")
+  tap_new_game(tab, 1)
+  var chosen: Int? = none
+  for gesture in gestures {
+    (saved, is_own_turn) = (tab.stored(:local, "game"), tab.is_enabled("Hint"))
+    match gesture {
+      :holly | :daisy => {
+        id = id_of(if gesture == :holly { "Holly" } else { "Daisy" })
+        should_play = chosen == id and tab.count(css("#bee-{id}.choice")) == 1
+        tab.tap(bee(id))
+        expect (tab.stored(:local, "game") != saved) == should_play
+        chosen = if should_play { none } else { id }
+      }
+      :hint => if is_own_turn {
+        tab.tap("Hint")
+        chosen = bees_with(tab, ".hinted").first()
+      }
+      :undo | :undo_key => if tab.is_enabled("Undo") {
+        if gesture == :undo { tab.tap("Undo") } else { tab.press("u") }
+        chosen = none
+      }
+      :new_game => {
+        tap_new_game(tab, 1)
+        chosen = none
+      }
+      :pause => {
+        wait(3s)
+        if not is_own_turn { chosen = none }
+      }
+    }
+
+    if chosen is none { expect tab.count(css(".subject")) == 0 }
+  }
+}
