@@ -35,7 +35,10 @@ fn run(chosen: Action) {
 }
 
 view Page() {
-  <main on.keydown={if @listener.press(event, commands) is some(chosen) { run(chosen) }}>
+  <main
+    on.keydown={if @listener.press(event, commands) is some(chosen) { run(chosen) }}
+    on.pointerdown={attention.set_touching(event.touch)}
+  >
     <header>
       <h1>"The Swarm Makes Up Its Mind"</h1>
       <Toolbar/>

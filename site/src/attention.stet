@@ -3,19 +3,28 @@ import ./cluster { BeeId }
 import ./forecast { Forecast }
 import ./game { Game }
 import ./planner { Skill }
-import ./session
+import ./session { Occasion }
 
 const hint_skill = Skill { depth: 2 }
 
 // A hint only holds in the position for which it was given.
-data Hint { position: Game, target: BeeId }
+data Hint { position: Game, occasion: Occasion, target: BeeId }
+
+// A finger never looks away, so its choice only holds on the occasion when it was made.
+data Tap { occasion: Occasion, target: BeeId }
 
 var hint: Hint? = none
+var tap: Tap? = none
 
-pub var subject: BeeId? = none
+// The bee who's under the mouse, or has the keyboard's focus.
+var pointed: BeeId? = none
 
 // A finger can't hover, so its first tap previews a move and its second plays it.
 pub var is_touching = false
+
+live tapped: BeeId? = if @tap?.occasion == session.occasion { @tap?.target } else { none }
+
+pub live subject: BeeId? = @tapped else @pointed
 
 pub live hinted: BeeId? = if @hint is some(given) and given.position == session.now {
   given.target
@@ -28,32 +37,42 @@ pub live previewed: BeeId? = match @subject {
   none => @hinted
 }
 
+// The bee to whom a tap would go. Asking for a hint counts as a first tap on her.
+pub live awaiting_tap: BeeId? = if @subject is none and @hint?.occasion == session.occasion {
+  @hinted
+} else {
+  @tapped
+}
+
 pub live outlook =
   Forecast(if @previewed is some(id) { session.now.after(id) } else { session.now })
 
 pub fn set_touching(is_finger: Bool) { @is_touching = is_finger }
 
 pub fn look_at(id: BeeId) {
-  if not @is_touching { @subject = id }
+  if @is_touching { return }
+  @pointed = id
+  @tap = none
 }
 
 pub fn look_away(id: BeeId) {
-  if not @is_touching and @subject == id { @subject = none }
+  if @pointed == id { @pointed = none }
 }
 
 pub fn press(id: BeeId) {
-  if @is_touching and @previewed != id {
-    @subject = id
+  if @is_touching and @awaiting_tap != id {
+    @tap = Tap { occasion: session.occasion, target: id }
+    @pointed = none
     return
   }
 
-  if @is_touching { @subject = none }
   session.play(id)
 }
 
 pub fn ask_for_hint() {
   if not session.is_persons_turn { return }
   target = planner.choose(session.now, hint_skill) else return
-  @hint = Hint { position: session.now, target }
-  @subject = none
+  @hint = Hint { position: session.now, occasion: session.occasion, target }
+  @tap = none
+  @pointed = none
 }

@@ -20,6 +20,12 @@ pub var chosen = setup_in_address()
 
 pub var history = @kept.value.resume(@chosen)
 
+// One showing of a position. Undo or a new game can bring a position back, but never an occasion.
+pub type Occasion { rewinds: Int, moments: Size }
+
+var rewinds = 0
+
+pub live occasion = Occasion { rewinds: @rewinds, moments: @history.moments.size }
 pub live now = @history.now()
 pub live is_persons_turn = @chosen.rival.awaits_person(@now)
 pub live can_undo = @history.last_choice(@chosen.rival) is not none
@@ -39,6 +45,7 @@ fn save() { @kept.set(Saved.from(@chosen, @history)) }
 
 pub fn start(take next: Setup) {
   @history = Story(deal.new_game(next.seed))
+  @rewinds += 1
   router.replace("?cluster={next.seed}&rival={next.rival.name}")
   @chosen = next
   save()
@@ -50,6 +57,7 @@ pub fn play(target: BeeId) {
 
 pub fn undo() {
   @history.take_back(@chosen.rival)
+  @rewinds += 1
   save()
 }
 

@@ -32,7 +32,6 @@ pub view BeeButton(id: BeeId) {
       attention.look_at(id)
     }
     on.pointerleave={attention.look_away(id)}
-    on.pointerdown={attention.set_touching(event.touch)}
     on.focus={attention.look_at(id)}
     on.blur={attention.look_away(id)}
     on.click={attention.press(id)}

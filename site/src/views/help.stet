@@ -1,7 +1,9 @@
 // The rules, with a picture for each.
 import widgets/dialog
+import ../attention
 import ../bee { Mood, Threshold, dance_rounds }
 import ../game { last_round, quorum }
+import ../words
 import ./bee_art { Scout, TaggedBee }
 
 // `children` is the list of keyboard shortcuts.
@@ -48,7 +50,7 @@ pub view Help(on.close, children: view()) {
         <StackedCascades/>
         <h3>"Peak together"</h3>
         <p>
-          "One dance is never enough, so time several cascades to add up. Point at a lit bee for a preview, where +2 marks a bee who'd join in two rounds."
+          "One dance is never enough, so time several cascades to add up. {words.pointing(attention.is_touching)} a lit bee for a preview, where +2 marks a bee who'd join in two rounds."
         </p>
       </li>
     </ul>

@@ -50,13 +50,13 @@ view Advice() {
     </b>
     " "
     <span id="outlook">{words.consequence(attention.outlook)}</span>
-    if attention.is_touching { <b>" Tap her to go."</b> }
+    if attention.is_touching and attention.awaiting_tap == id { <b>" Tap her to go."</b> }
   } else if attention.subject is some(id) {
     {words.about_bee(session.now, id)}
     if session.is_persons_turn { " Your scout can't get to her this turn." }
   } else if session.history.moves().last() is some(move) {
     {words.about_move(move)}
-    if session.is_persons_turn { " Point at a lit bee to see what would follow." }
+    if session.is_persons_turn { " {words.pointing(attention.is_touching)} a lit bee to see what would follow." }
   } else {
     "Send your scout to a lit bee to start a dance, or to silence a rival. Each bee's number is how many dancing neighbors recruit her. First to {quorum} dancers wins."
   }
