@@ -1,3 +1,4 @@
+import random
 import test_tabs { BrowserTab, css, wait }
 import ./playing { bee, bees_with, id_of, open_against, open_for_two, play_out, text_of }
 
@@ -108,14 +109,18 @@ test "a finger is told to tap, wherever it touched, and a mouse to point" {
 // With only two bees, taps often fall on the same one. Daisy is also the first hint.
 type Gesture = holly | daisy | hint | undo | undo_key | new_game | pause
 
-test "a tap plays just the bee that was chosen since the game last changed" (
-  gestures: [Gesture; 16],
-) {
-  set_time_limit(3m)
+// Taps are the likeliest, so that there are often moves to undo.
+const gestures: List<Gesture> = Gesture.all + [Gesture.holly, :daisy, :holly, :daisy, :pause]
+
+test "a tap plays just the bee that was chosen since the game last changed" {
+  set_time_limit(5m)
   tab = open_against("keen")
   tap_new_game(tab, 1)
-  var chosen: Int? = none
-  for gesture in gestures {
+
+  // Touch needs Chromium, where one long walk is far quicker than many generated ones.
+  var rng = random.new(1), chosen: Int? = none
+  for _ in 0..300 {
+    gesture = gestures[rng.below(gestures.size)]
     (saved, is_own_turn) = (tab.stored(:local, "game"), tab.is_enabled("Hint"))
     match gesture {
       :holly | :daisy => {
