@@ -1,4 +1,4 @@
-.round { display: flex; justify-content: space-between; align-items: center; color: var(--muted-foreground); font-size: 0.85rem }
+.round { container-type: inline-size; display: flex; flex-wrap: wrap; justify-content: space-between; align-items: center; color: var(--muted-foreground); font-size: 0.85rem; white-space: nowrap }
 ol { display: flex; gap: 1rem; margin: 0; padding: 0; list-style: none }
 li { position: relative; margin: 0; padding: 0.1rem 0.55rem; border: 1px solid var(--border); border-radius: 1rem; transition: 0.3s }
 li + li::before { content: "›"; position: absolute; left: -0.7rem; color: var(--muted-foreground) }
@@ -7,3 +7,8 @@ li[aria-current="step"] { border-color: transparent; background: var(--site, #d9
 
 /* This has room for its longest text, so that nothing jumps as the pointer moves. */
 #advice { min-height: 3lh; margin: 0; font-size: 0.9rem; line-height: 1.4 }
+
+/* Where the round's line has no room for the sites' titles, they go by their nicknames. */
+@container (max-width: 22.75rem) {
+  .epithet { display: none }
+}

@@ -13,11 +13,6 @@ fn headline(now: Game) -> Text {
   if site == :oak { "Your move, for the {site.title}" } else { "Your rival is thinking…" }
 }
 
-fn player(site: Site) -> Text {
-  if not session.chosen.rival.is_computer() { return site.title }
-  if site == :oak { "You" } else { "Rival" }
-}
-
 pub view Turn() {
   live leader = session.now.leader()
 
@@ -25,8 +20,8 @@ pub view Turn() {
     <div class="round">
       <span id="round">"Round {session.now.round} of {last_round}"</span>
       <ol aria-label="This round's order">
-        <Step phase={:lead} class={@leader.name}>{player(@leader)}</Step>
-        <Step phase={:follow} class={@leader.rival().name}>{player(@leader.rival())}</Step>
+        <Step phase={:lead} class={@leader.name}><Player site={@leader}/></Step>
+        <Step phase={:follow} class={@leader.rival().name}><Player site={@leader.rival()}/></Step>
         <Step phase={:respond}>"Swarm"</Step>
       </ol>
     </div>
@@ -56,9 +51,20 @@ view Advice() {
     if session.is_persons_turn { " Your scout can't get to her this turn." }
   } else if session.history.moves().last() is some(move) {
     {words.about_move(move)}
-    if session.is_persons_turn { " {words.pointing(attention.is_touching)} a lit bee to see what would follow." }
+    if session.is_persons_turn {
+      " {words.pointing(attention.is_touching)} a lit bee to see what would follow."
+    }
   } else {
     "Send your scout to a lit bee to start a dance, or to silence a rival. Each bee's number is how many dancing neighbors recruit her. First to {quorum} dancers wins."
+  }
+}
+
+view Player(site: Site) {
+  if session.chosen.rival.is_computer() {
+    if site == :oak { "You" } else { "Rival" }
+  } else {
+    <span class="epithet">{site.title.replace(site.nickname, "")}</span>
+    {site.nickname}
   }
 }
 

@@ -11,7 +11,7 @@ fn is_unbroken(tab: BrowserTab) -> Bool {
 test "on a phone, the round's number and its steps each take one line" {
   tab = open_after(101, tower_decline)
   tab.resize(each(360, 390), 800)
-  expect is_unbroken(tab)
+  expect is_unbroken(tab) and text_of(tab, ".round li") == "Tower | Oak | Swarm"
   expect not tab.overflows_horizontally(css("html"))
 }
 
