@@ -19,7 +19,9 @@ expect Set.of(names).size == bee_count
 pub fn name_of(id: BeeId) -> Text { names[id] }
 
 // How a player picks out a bee to preview.
-pub fn pointing(is_finger: Bool) -> Text { if is_finger { "Tap" } else { "Point at" } }
+pub fn pointing(is_finger: Bool) -> Text {
+  if is_finger { "Tap" } else { "Point at" }
+}
 
 // What a site's scout would do on reaching this bee.
 pub fn deed(now: Game, site: Site, id: BeeId) -> Text {
