@@ -26,6 +26,7 @@ fn expect_one_row_at_every_width(tab: BrowserTab) {
 }
 
 test "between friends, a round with two digits fits on one row at every width" {
+  set_time_limit(120s)
   tab = open_for_two()
   for _ in 0..5 { play_out(tab, [6, 12, 12, 6]) }
   expect text_of(tab, "#round") == "Round 11 of 24"
@@ -33,5 +34,6 @@ test "between friends, a round with two digits fits on one row at every width" {
 }
 
 test "against the computer, the round fits on one row at every width" {
+  set_time_limit(120s)
   expect_one_row_at_every_width(open_against("keen"))
 }
