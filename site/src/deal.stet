@@ -20,6 +20,10 @@ const lone_peak = 8
 const lone_rounds = 12
 
 pub fn new_game(seed: Seed) -> Game {
+  // Nobody has a head start, and the Oak's scout makes the first move.
+  claim every mood in result.swarm.moods { mood == :undecided }
+  claim result.round == 1 and result.phase == :lead and result.mover() is some(:oak)
+
   var rng = random.new(seed)
   var network = weave(edit rng)
   while not is_well_knit(network) { network = weave(edit rng) }

@@ -29,6 +29,11 @@ pub fn Game.new(
   tower_scout: BeeId,
 ) -> Game {
   require oak_scout != tower_scout
+  claim result.cluster == Frozen.of(cluster) and result.swarm == swarm
+  claim result.scout(:oak) == oak_scout and result.scout(:tower) == tower_scout
+
+  // The Oak leads the first round.
+  claim result.round == 1 and result.phase == :lead and result.leader() == :oak
 
   Game { cluster: Frozen.of(cluster), swarm, oak_scout, tower_scout }
 }
@@ -65,6 +70,11 @@ pub fn Game.is_over(self) -> Bool { @outcome() is not none }
 
 // Whose scout moves next. It's none while the swarm responds, and once the game is over.
 pub fn Game.mover(self) -> Site? {
+  claim (result is none) == (@outcome() is not none or @phase == :respond)
+
+  // The leader moves first, and her rival second.
+  claim if result is some(site) { (site == @leader()) == (@phase == :lead) }
+
   if @is_over() { return none }
   match @phase {
     :lead => @leader()
@@ -120,11 +130,13 @@ pub fn Game.moves(self) -> List<BeeId> {
 pub fn Game.play(edit self, target: BeeId) -> Bool {
   claim result == (old self).is_legal(target)
   claim if not result { identical(self, old self) }
-  claim if (old self).is_over() { not result }
+  claim if (old self).outcome() is not none { not result }
 
   // A move uses up the scout's turn, and changes only her place and the bee that she visits.
   claim if result { Int(@phase) == Int(old @phase) + 1 }
-  claim @round == old @round and identical(@cluster, old @cluster)
+  claim if result { @mover() != (old self).mover() }
+  claim @round == old @round and @leader() == (old self).leader()
+  claim identical(@cluster, old @cluster)
   claim if result and (old self).mover() is some(site) {
     @scout(site) == target
       and @scout(site.rival()) == (old self).scout(site.rival())
@@ -144,13 +156,17 @@ pub fn Game.play(edit self, target: BeeId) -> Bool {
 // Lets the swarm respond. A forecast calls this early, to see what happens if no scout acts.
 pub fn Game.end_round(edit self) {
   // The first site to reach the quorum keeps the swarm.
-  claim if (old self).is_over() { identical(self, old self) }
-  claim if not (old self).is_over() {
+  claim if (old self).outcome() is not none { identical(self, old self) }
+  claim if (old self).outcome() is none {
     @swarm == (old @swarm).next(@cluster)
       and @round == old @round + 1
       and @phase == :lead
       and @leader() != (old self).leader()
   }
+
+  // The scouts stay where they are, in the same cluster.
+  claim every site: Site { @scout(site) == (old self).scout(site) }
+  claim identical(@cluster, old @cluster)
 
   if @is_over() { return }
   @swarm = @swarm.next(@cluster)

@@ -6,7 +6,12 @@ pub data Swarm { moods: List<Mood> } where moods.size == bee_count
 
 pub fn Swarm.undecided() -> Swarm { Swarm { moods: List.filled(bee_count, Mood.undecided) } }
 
-pub fn Swarm.head_count(self, site: Site) -> Size { @moods.count(mood => mood.supports(site)) }
+pub fn Swarm.head_count(self, site: Site) -> Size {
+  // Every claim about a quorum rests on this count, so it's spelled out without `supports`.
+  claim result == @moods.count(mood => mood is :dancing(chosen, _) and chosen == site)
+
+  @moods.count(mood => mood.supports(site))
+}
 
 // How many of the site's dancers will stop when this round ends.
 pub fn Swarm.tiring(self, site: Site) -> Size { @moods.count(mood => mood.is_tiring(site)) }
