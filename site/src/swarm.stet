@@ -60,3 +60,20 @@ pub fn Swarm.next(self, cluster: Cluster) -> Swarm {
   )
   Swarm { moods }
 }
+
+// The pressure on a bee is a count of other bees, so no dancer presses her twice.
+pub proof fn each_dancer_presses_once(bees: Swarm, cluster: Cluster, id: BeeId, site: Site) {
+  spec dancers = range_list(0, bee_count).filter(other => {
+    other != id and cluster.are_linked(other, id) and bees.moods[other].supports(site)
+  })
+
+  claim bees.pressure_on(id, cluster).toward(site) == dancers.size
+
+  spec heard = cluster.bees[id].neighbors.filter(other => bees.moods[other].supports(site))
+  prove heard.all_distinct(other => other)
+  prove every other in heard { other != id and cluster.are_linked(other, id) }
+  prove every other in heard { range_list(0, bee_count)[other] == other }
+  prove every other in heard { dancers.has(other) }
+  pigeonhole(heard, other => other, dancers)
+  pigeonhole(dancers, other => other, heard)
+}
