@@ -126,24 +126,39 @@ pub fn Game.moves(self) -> List<BeeId> {
   moves
 }
 
+// A move uses up the scout's turn, and changes only her place and the bee that she visits.
+pub spec fn is_move(before: Game, target: BeeId, after: Game) -> Bool {
+  site = before.mover() else return false
+  before.can_reach(site, target)
+    and Int(after.phase) == Int(before.phase) + 1
+    and after.mover() != some(site)
+    and after.round == before.round
+    and after.leader() == before.leader()
+    and identical(after.cluster, before.cluster)
+    and after.scout(site) == target
+    and after.scout(site.rival()) == before.scout(site.rival())
+    and after.swarm.moods[target] == before.swarm.moods[target].visited_by(site)
+    and every id in 0..bee_count {
+      id == target or after.swarm.moods[id] == before.swarm.moods[id]
+    }
+}
+
+// The swarm's response starts the next round, which the other scout leads from where she stands.
+pub spec fn is_response(before: Game, after: Game) -> Bool {
+  before.outcome() is none
+    and after.swarm == before.swarm.next(before.cluster)
+    and after.round == before.round + 1
+    and after.phase == :lead
+    and after.leader() != before.leader()
+    and identical(after.cluster, before.cluster)
+    and every site: Site { after.scout(site) == before.scout(site) }
+}
+
 // Sends the mover's scout to a bee, for whom she dances or whom she stops.
 pub fn Game.play(edit self, target: BeeId) -> Bool {
   claim result == (old self).is_legal(target)
-  claim if not result { identical(self, old self) }
+  claim if result { is_move(old self, target, self) } else { identical(self, old self) }
   claim if (old self).outcome() is not none { not result }
-
-  // A move uses up the scout's turn, and changes only her place and the bee that she visits.
-  claim if result { Int(@phase) == Int(old @phase) + 1 }
-  claim if result { @mover() != (old self).mover() }
-  claim @round == old @round and @leader() == (old self).leader()
-  claim identical(@cluster, old @cluster)
-  claim if result and (old self).mover() is some(site) {
-    @scout(site) == target
-      and @scout(site.rival()) == (old self).scout(site.rival())
-      and @swarm.moods[target] == (old @swarm.moods[target]).visited_by(site)
-  }
-
-  claim every id in 0..bee_count { id == target or @swarm.moods[id] == (old @swarm).moods[id] }
 
   site = @mover() else return false
   if not @can_reach(site, target) { return false }
@@ -157,16 +172,7 @@ pub fn Game.play(edit self, target: BeeId) -> Bool {
 pub fn Game.end_round(edit self) {
   // The first site to reach the quorum keeps the swarm.
   claim if (old self).outcome() is not none { identical(self, old self) }
-  claim if (old self).outcome() is none {
-    @swarm == (old @swarm).next(@cluster)
-      and @round == old @round + 1
-      and @phase == :lead
-      and @leader() != (old self).leader()
-  }
-
-  // The scouts stay where they are, in the same cluster.
-  claim every site: Site { @scout(site) == (old self).scout(site) }
-  claim identical(@cluster, old @cluster)
+  claim if (old self).outcome() is none { is_response(old self, self) }
 
   if @is_over() { return }
   @swarm = @swarm.next(@cluster)
@@ -176,6 +182,8 @@ pub fn Game.end_round(edit self) {
 
 // The game as it would be after a legal move.
 pub fn Game.after(self, target: BeeId) -> Game {
+  claim is_move(self, target, result)
+
   var next = self
   if not next.play(target) { panic("the scout can't go there") }
   next

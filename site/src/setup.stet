@@ -17,6 +17,9 @@ pub Rival is Json
 pub fn Rival.is_computer(self) -> Bool { @skill is not none }
 
 pub fn Rival.awaits_person(self, now: Game) -> Bool {
+  // A person always plays the Oak's scout, and plays the Tower's only as a friend.
+  claim result == (now.mover() is some(:oak) or (now.mover() is some(:tower) and self == :friend))
+
   now.mover() is some(site) and (site == :oak or not @is_computer())
 }
 

@@ -1,22 +1,44 @@
 // Everything that has happened in a game, one moment after another.
 import ./bee { Site }
 import ./cluster { BeeId }
-import ./game { Game }
+import ./game { Game, is_move, is_response }
 import ./setup { Rival }
 
 pub data Move { site: Site, target: BeeId, is_stop: Bool }
 
+// Whether one legal move, or the swarm's response to both scouts, leads from a moment to the next.
+pub spec fn is_step(before: Game, after: Game) -> Bool {
+  if before.mover() is some(site) {
+    is_move(before, after.scout(site), after)
+  } else {
+    is_response(before, after)
+  }
+}
+
 // There's a moment for the start, for each move, and for each of the swarm's responses.
 pub type Story { pub readonly moments: List<Game> }
   claim @moments.size >= 1
+  // No turn is ever skipped or taken twice, and nothing happens after the end.
+  claim every i in 1..@moments.size { is_step(@moments[i - 1], @moments[i]) }
 
-pub fn Story.new(take start: Game) -> Story { Story { moments: [start] } }
+pub fn Story.new(take start: Game) -> Story {
+  claim result.moments == [start]
 
-pub fn Story.now(self) -> Game { @moments[@moments.size - 1] }
+  Story { moments: [start] }
+}
+
+pub fn Story.now(self) -> Game {
+  claim @moments.last() == some(result)
+
+  @moments[@moments.size - 1]
+}
 
 pub fn Story.play(edit self, target: BeeId) -> Bool {
   claim result == (old self).now().is_legal(target)
   claim if not result { identical(self, old self) }
+  claim if result {
+    @moments == old @moments + [@now()] and is_move((old self).now(), target, @now())
+  }
 
   var next = @now()
   if not next.play(target) { return false }
@@ -30,6 +52,12 @@ pub fn Story.awaits_swarm(self) -> Bool { @now().phase == :respond and not @now(
 pub fn Story.respond(edit self) {
   // No scout loses her turn.
   claim if (old self).now().mover() is not none { identical(self, old self) }
+  claim if (old self).now().outcome() is not none { identical(self, old self) }
+
+  // Otherwise the swarm does respond, just once.
+  claim if (old self).now().mover() is none and (old self).now().outcome() is none {
+    @moments == old @moments + [@now()] and is_response((old self).now(), @now())
+  }
 
   if not @awaits_swarm() { return }
   var next = @now()
@@ -46,6 +74,13 @@ pub fn Story.take_back(edit self, rival: Rival) {
   // Undo only forgets, and leaves a person with the move.
   claim @moments.size <= old @moments.size and @moments == (old @moments)[..@moments.size]
   claim identical(self, old self) or rival.awaits_person(@now())
+
+  // It goes back if a person has had a move, and no further than the latest such moment.
+  claim (@moments.size < old @moments.size)
+    == any i in 0..old @moments.size - 1 { rival.awaits_person((old @moments)[i]) }
+  claim every i in @moments.size..old @moments.size - 1 {
+    not rival.awaits_person((old @moments)[i])
+  }
 
   moment = @last_choice(rival) else return
   @moments.truncate(moment + 1)
