@@ -1,29 +1,38 @@
 // What the swarm will do if the scouts leave it alone.
 import ./bee { Mood, Site, dance_rounds }
 import ./cluster { BeeId, Cluster, bee_count }
-import ./game { Game, Outcome, quorum }
+import ./game { Game, Outcome, is_response, quorum }
 import ./swarm { Swarm }
 
 pub const horizon = 5
 
 // `steps[n]` is the game after the swarm has responded n more times.
 pub type Forecast { pub readonly steps: List<Game> }
-  claim @steps.size >= 1
-  claim every n in 1..@steps.size {
-    @steps[n].swarm == @steps[n - 1].swarm.next(@steps[n - 1].cluster)
-  }
+  claim 1 <= @steps.size <= 6
+  claim @steps.size == 6 or @steps[@steps.size - 1].outcome() is not none
+  // It never looks past a win, so a quorum that comes second doesn't count.
+  claim every n in 1..@steps.size { is_response(@steps[n - 1], @steps[n]) }
+  claim every n in 0..@steps.size { @steps[n].round == @steps[0].round + n }
+
+// A site's head count after the swarm has responded n more times.
+pub spec fn Forecast.heads(self, site: Site, n: Int) -> Int {
+  require 0 <= n < @steps.size
+
+  @steps[n].swarm.head_count(site)
+}
+
+// Whether the site gets the swarm before the forecast ends.
+pub spec fn Forecast.is_won_by(self, site: Site) -> Bool {
+  @steps[@steps.size - 1].outcome() == some(Outcome.chosen(site))
+}
+
+// The step that shows how a round ends.
+pub spec fn Forecast.step_of(self, round: Int) -> Int { round - @steps[0].round + 1 }
 
 // Looks as far as the horizon, or the end of the game.
 pub fn Forecast.new(take start: Game) -> Forecast {
   claim result.steps[0] == start
-  claim result.steps.size <= 6
-  claim result.steps.size == 6 or result.steps[result.steps.size - 1].is_over()
-
-  // It never looks past a win, so a quorum that comes second doesn't count.
-  claim every n in 1..result.steps.size { not result.steps[n - 1].is_over() }
-  claim every n in 0..result.steps.size {
-    result.steps[n].round == start.round + n and result.steps[n].cluster == start.cluster
-  }
+  claim every step in result.steps { step.cluster == start.cluster }
 
   var steps: List<Game> = [start]
   while steps.size <= horizon and not steps[steps.size - 1].is_over() {
@@ -51,6 +60,7 @@ pub fn Forecast.reckon(self, site: Site, step: Size) -> Reckoning {
   claim result.dancing == @steps[0].swarm.head_count(site)
   claim result.tiring == @steps[..step].sum(past => Int(past.swarm.tiring(site)))
   claim result.total() == @steps[step].swarm.head_count(site)
+  claim if step >= 1 { @step_of(result.round) == step }
 
   dancing = @steps[0].swarm.head_count(site)
   var tiring = 0, joining = 0
@@ -70,20 +80,48 @@ pub fn Forecast.reckon(self, site: Site, step: Size) -> Reckoning {
 // Whether the site's cascades will win the swarm as they stand.
 pub fn Forecast.is_within_reach(self, site: Site) -> Bool {
   // It's never a false hope, and never a missed chance.
-  claim result == (@steps[@steps.size - 1].outcome() == some(Outcome.chosen(site)))
+  claim result == @is_won_by(site)
 
   last = @steps.size - 1
   total = @reckon(site, last).total()
   total >= quorum and total > @reckon(site.rival(), last).total()
 }
 
+// No step to come has more of the site's dancers than this one, and no earlier one has as many.
+pub spec fn Forecast.is_first_high(self, site: Site, step: Int) -> Bool {
+  0 <= step < @steps.size
+    and (every n in 1..@steps.size { @heads(site, n) <= @heads(site, step) })
+    and (every n in 1..step { @heads(site, n) < @heads(site, step) })
+}
+
+// No step to come has fewer, and no earlier one has as few.
+spec fn Forecast.is_first_low(self, site: Site, step: Int) -> Bool {
+  0 <= step < @steps.size
+    and (every n in 1..@steps.size { @heads(site, n) >= @heads(site, step) })
+    and (every n in 1..step { @heads(site, n) > @heads(site, step) })
+}
+
+// Whether a sum is for a round to come, and goes from the site's head count now to its count then.
+pub spec fn Forecast.bears_out(self, site: Site, sum: Reckoning) -> Bool {
+  step = @step_of(sum.round)
+  1 <= step < @steps.size
+    and sum.dancing == @heads(site, 0)
+    and sum.tiring == @steps[..step].sum(past => Int(past.swarm.tiring(site)))
+    and sum.dancing - sum.tiring + sum.joining == @heads(site, step)
+}
+
+// Whether a sum is for the round in which the site wins, or else the first in which it's largest.
+pub spec fn Forecast.is_peak(self, site: Site, sum: Reckoning) -> Bool {
+  step = @step_of(sum.round)
+  @bears_out(site, sum)
+    and if @is_won_by(site) { step == @steps.size - 1 } else { @is_first_high(site, step) }
+}
+
 // The step at which the site wins, or else the first step to come at which it's largest.
 pub fn Forecast.peak_step(self, site: Site) -> Size {
   claim result < @steps.size
   claim result >= 1 or @steps.size == 1
-  claim @is_within_reach(site) or every n in 1..@steps.size {
-    @steps[n].swarm.head_count(site) <= @steps[result].swarm.head_count(site)
-  }
+  claim if @is_won_by(site) { result == @steps.size - 1 } else { @is_first_high(site, result) }
 
   var peak = @steps.size - 1
   if @is_within_reach(site) { return peak }
@@ -94,15 +132,17 @@ pub fn Forecast.peak_step(self, site: Site) -> Size {
   peak
 }
 
-pub fn Forecast.peak(self, site: Site) -> Reckoning { @reckon(site, @peak_step(site)) }
+pub fn Forecast.peak(self, site: Site) -> Reckoning {
+  claim if @steps.size > 1 { @is_peak(site, result) }
+
+  @reckon(site, @peak_step(site))
+}
 
 // The first step to come at which the site is smallest.
 fn Forecast.trough_step(self, site: Site) -> Size {
   claim result < @steps.size
   claim result >= 1 or @steps.size == 1
-  claim every n in 1..@steps.size {
-    @steps[n].swarm.head_count(site) >= @steps[result].swarm.head_count(site)
-  }
+  claim @is_first_low(site, result)
 
   var trough = @steps.size - 1
   for n in reverse 1..@steps.size {
@@ -123,23 +163,40 @@ pub type Trend =
 
 // Once a win is in sight, only the winner has a trend.
 pub fn Forecast.trend(self, site: Site) -> Trend {
-  proved require not @is_within_reach(site.rival())
-  spec now = @steps[0].swarm.head_count(site)
+  proved require not @is_won_by(site.rival())
+  spec now = @heads(site, 0)
+  spec last = @steps.size - 1
 
   // No site is promised a peak or a climb that's below what it already has.
   claim if result is :climbs(top) | :peaks(top) { top.total() >= now }
 
+  // A site that will grow is never written off.
+  claim if any n in 1..=last { @heads(site, n) > now } { result is not :fades(_) | :dies_out }
+
   // A site fades exactly when nobody wins, and it stays below its count without dying out at once.
   claim (result is :fades(_))
-    == (@steps[@steps.size - 1].outcome() is not some(:chosen(_))
-      and (every n in 1..@steps.size { @steps[n].swarm.head_count(site) < now })
-      and (any n in 1..@steps.size { @steps[n].swarm.head_count(site) > 0 }))
+    == (@steps[last].outcome() is not some(:chosen(_))
+      and (every n in 1..=last { @heads(site, n) < now })
+      and (any n in 1..=last { @heads(site, n) > 0 }))
 
-  // It fades from its count now to the lowest that's forecast.
+  // It dies out exactly when it has no dancers to come, or none left as the game ends.
+  claim (result is :dies_out) == every n in min(1, last)..=last { @heads(site, n) == 0 }
+
+  // It outlasts its rival exactly when it wins with fewer dancers than it has now.
+  claim (result is :outlasts(_)) == (@is_won_by(site) and @heads(site, last) < now)
+
+  // It climbs exactly when the game outruns the forecast, whose last count is its highest. Any
+  // other site peaks.
+  claim (result is :climbs(_))
+    == (@steps[last].outcome() is none and @is_first_high(site, last) and @heads(site, last) >= now)
+
+  // Each sum is for the first round that has the highest or lowest count, or else for the win.
+  claim if last > 0 and result is :climbs(top) | :peaks(top) | :outlasts(top) {
+    @is_peak(site, top)
+  }
+
   claim if result is :fades(low) {
-    low.dancing == now
-      and (every n in 1..@steps.size { low.total() <= @steps[n].swarm.head_count(site) })
-      and (any n in 1..@steps.size { low.total() == @steps[n].swarm.head_count(site) })
+    @bears_out(site, low) and @is_first_low(site, @step_of(low.round))
   }
 
   peak = @peak(site)

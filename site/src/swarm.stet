@@ -14,7 +14,11 @@ pub fn Swarm.head_count(self, site: Site) -> Size {
 }
 
 // How many of the site's dancers will stop when this round ends.
-pub fn Swarm.tiring(self, site: Site) -> Size { @moods.count(mood => mood.is_tiring(site)) }
+pub fn Swarm.tiring(self, site: Site) -> Size {
+  claim result == @moods.count(mood => mood == :dancing(site, 1))
+
+  @moods.count(mood => mood.is_tiring(site))
+}
 
 pub fn Swarm.pressure_on(self, id: BeeId, cluster: Cluster) -> Pressure {
   spec neighbors = cluster.bees[id].neighbors
