@@ -3,7 +3,8 @@ import ./bee { Site }
 import ./cascades { Census }
 import ./cluster { BeeId, bee_count }
 import ./forecast { Forecast, Reckoning, Trend }
-import ./game { Game, Outcome, quorum }
+import ./game { Game, Outcome }
+import ./remark
 import ./story { Move }
 
 const names: List<Text> = [
@@ -67,22 +68,17 @@ pub fn verdict(outcome: Outcome) -> Text {
   }
 }
 
-// What the Bell Tower's scout makes of a forecast.
+// What the Bell Tower's scout says of a forecast.
 pub fn rival_remark(ahead: Forecast) -> Text {
-  peak = ahead.peak(:tower)
-  shortfall = quorum - peak.total()
-  if ahead.is_within_reach(:tower) {
-    "The quorum is within reach. I'll have it in round {peak.round}!"
-  } else if ahead.is_within_reach(:oak) {
-    "You'll have the quorum in round {ahead.peak(:oak).round}, unless I butt in."
-  } else if peak.dancing == 0 {
-    "Wait until they hear about my lovely dry belfry."
-  } else if shortfall <= 0 {
-    "Round {peak.round} will be a dead heat."
-  } else if shortfall <= peak.tiring {
-    "Too many will tire. I'll be {shortfall} short in round {peak.round}."
-  } else {
-    "As things stand, I'll still be {shortfall} short in round {peak.round}."
+  match remark.about(ahead) {
+    :will_win(round) => "The quorum is within reach. I'll have it in round {round}!"
+    :will_lose(round) => "You'll have the quorum in round {round}, unless I butt in."
+    :no_dancers => "Wait until they hear about my lovely dry belfry."
+    :dead_heat(round) => "Round {round} will be a dead heat."
+    :too_many_tire(shortfall, round) =>
+      "Too many will tire. I'll be {shortfall} short in round {round}."
+    :falls_short(shortfall, round) =>
+      "As things stand, I'll still be {shortfall} short in round {round}."
   }
 }
 

@@ -16,6 +16,16 @@ test "the rival notices when she's losing, or level" {
   expect rival_remark(Forecast(level)) == "Round 1 will be a dead heat."
 }
 
+test "the rival's shortfall, and her rival's win, are given in the right round" {
+  // Her one dancer recruits a bee a round along the chain, and only tires in round 4.
+  lone = chain_game([(42, :dancing(:tower, 4))])
+  expect rival_remark(Forecast(lone)) == "As things stand, I'll still be 14 short in round 3."
+  threat = chain_game(run_of(10, 12, :dancing(:oak, 4)))
+  expect rival_remark(Forecast(threat)) == "You'll have the quorum in round 3, unless I butt in."
+  expect rival_remark(Forecast(chain_game([])))
+    == "Wait until they hear about my lovely dry belfry."
+}
+
 test "a bee says who's pressing her" {
   torn = chain_game([(0, :dancing(:oak, 4)), (2, :dancing(:tower, 4))])
   expect about_bee(torn, 1) == "Aster needs 1 dancing neighbor. She's torn, with 1 for each site."
