@@ -1,9 +1,9 @@
 // The search for a good move, which both the rival scout and the hints use.
 import random
 import ./bee { Site }
-import ./cluster { BeeId }
+import ./cluster { BeeId, bee_count }
 import ./forecast { Forecast }
-import ./game { Game, quorum }
+import ./game { Game, Outcome, quorum }
 
 // A scout looks `depth` moves ahead, and picks at random from her `shortlist` best.
 pub data Skill { depth: Int, shortlist: Int = 1 } where depth >= 1 and shortlist >= 1
@@ -13,24 +13,66 @@ const win_score = 100_000
 const reach_score = 700
 const delay_cost = 80
 
+spec fn has_won(position: Game, site: Site) -> Bool {
+  position.outcome() == some(Outcome.chosen(site))
+}
+
 // The same seed always gives the same choice.
 pub fn choose(now: Game, skill: Skill, seed: Int = 0) -> BeeId? {
   // She always moves when it's her turn, and never cheats.
   claim (result is none) == (now.mover() is none)
   claim if result is some(target) { now.is_legal(target) }
+  claim never panics except ["deep recursion"]
+  claim terminates
+
+  // However careless she is, she never passes up a move that wins at once.
+  claim if result is some(target) and now.mover() is some(site) {
+    every other in 0..bee_count {
+      if now.is_legal(other) and has_won(now.after(other), site) {
+        has_won(now.after(target), site)
+      }
+    }
+  }
+
+  // With a shortlist of one, no legal move is better than hers.
+  claim if skill.shortlist == 1 and result is some(target) and now.mover() is some(site) {
+    every other in 0..bee_count {
+      if now.is_legal(other) { is_as_good(now, site, skill.depth, target, other) }
+    }
+  }
 
   site = try now.mover()
   var rng = random.new(seed), moves = now.moves()
   rng.shuffle(edit moves)
   ranked = rank(now, site, moves, skill.depth)
+  prove every other in moves {
+    if has_won(now.after(other), site) { has_won(now.after(ranked[0]), site) }
+  } by {
+    spec top = win_score - progress(now.after(other))
+    prove can_force(now.after(other), site, skill.depth - 1, top)
+    prove can_force(now.after(ranked[0]), site, skill.depth - 1, top)
+    later_wins_score_less(now.after(ranked[0]), site, skill.depth - 1, top)
+  }
+
   if now.after(ranked[0]).is_over() { return ranked[0] }
   ranked[rng.below(min(skill.shortlist, ranked.size))]
 }
 
+// Whether one move is sure of every score that another is, `depth` moves on.
+spec fn is_as_good(now: Game, site: Site, depth: Int, one: BeeId, other: BeeId) -> Bool {
+  every score in 1 - win_score..=win_score {
+    if can_force(now.after(other), site, depth - 1, score) {
+      can_force(now.after(one), site, depth - 1, score)
+    }
+  }
+}
+
 // Puts the best move first.
 fn rank(now: Game, site: Site, moves: [BeeId], depth: Int) -> List<BeeId> {
+  proved require depth >= 1 and every target in moves { now.is_legal(target) }
   claim result.size == moves.size
   claim every target in result { moves.has(target) }
+  claim every target in moves { is_as_good(now, site, depth, result[0], target) }
 
   var scored =
     moves.map(target => (target, search(now.after(target), site, depth - 1, -win_score, win_score)))
@@ -38,15 +80,64 @@ fn rank(now: Game, site: Site, moves: [BeeId], depth: Int) -> List<BeeId> {
   scored.map(((target, _)) => target)
 }
 
+// The position once the swarm has had any turn that it's owed.
+spec fn responded(position: Game) -> Game {
+  var next = position
+  if next.phase == :respond { next.end_round() }
+  next
+}
+
+// Whether the site can be sure of a score, `depth` moves on, whatever its rival does.
+spec fn can_force(position: Game, site: Site, depth: Int, score: Int) -> Bool {
+  decreases max(depth, 0)
+
+  if depth <= 0 { return appraise(position, site) >= score }
+  now = responded(position)
+  mover = now.mover() else return appraise(now, site) >= score
+  if mover == site {
+    any target in 0..bee_count {
+      now.is_legal(target) and can_force(now.after(target), site, depth - 1, score)
+    }
+  } else {
+    every target in 0..bee_count {
+      if now.is_legal(target) { can_force(now.after(target), site, depth - 1, score) }
+    }
+  }
+}
+
 // The score that `site` can be sure of, `depth` moves on. This is minimax with alpha-beta pruning,
 // so it only tells scores apart between `floor` and `ceiling`.
 fn search(take position: Game, site: Site, depth: Int, floor: Int, ceiling: Int) -> Int {
+  proved require depth >= 0 and -win_score <= floor < ceiling <= win_score
+  claim -win_score <= result <= win_score
+  claim every score in floor + 1..=ceiling {
+    (result >= score) == can_force(old position, site, depth, score)
+  }
+
   if depth > 0 and position.phase == :respond { position.end_round() }
   if depth == 0 or position.is_over() { return appraise(position, site) }
 
   is_own_turn = position.mover() == site
   var low = floor, high = ceiling
-  for target in position.moves() {
+  moves = position.moves()
+  for at, target in moves {
+    invariant -win_score <= low < high <= win_score
+    invariant if is_own_turn {
+      high == ceiling and low >= floor
+    } else {
+      low == floor and high <= ceiling
+    }
+
+    invariant every goal in floor + 1..=ceiling {
+      if is_own_turn {
+        (low >= goal)
+          == any i in 0..at { can_force(position.after(moves[i]), site, depth - 1, goal) }
+      } else {
+        (high >= goal)
+          == every i in 0..at { can_force(position.after(moves[i]), site, depth - 1, goal) }
+      }
+    }
+
     score = search(position.after(target), site, depth - 1, low, high)
     if is_own_turn { low = max(low, score) } else { high = min(high, score) }
     if low >= high { break }
@@ -56,6 +147,16 @@ fn search(take position: Game, site: Site, depth: Int, floor: Int, ceiling: Int)
 }
 
 fn appraise(position: Game, site: Site) -> Int {
+  claim -win_score < result < win_score
+
+  // A game that's won or lost outweighs any forecast.
+  claim (result > 1200) == has_won(position, site)
+  claim (result < -1200) == has_won(position, site.rival())
+
+  // She favors a position in which her quorum will come, and shuns one in which her rival's will.
+  claim if Forecast(position).is_won_by(site) { result > 0 }
+  claim if Forecast(position).is_won_by(site.rival()) { result < 0 }
+
   match position.outcome() {
     some(:chosen(winner)) if winner == site => win_score - progress(position)
     some(:chosen(_)) => progress(position) - win_score
@@ -73,8 +174,37 @@ fn progress(position: Game) -> Int { 3 * position.round + Int(position.phase) }
 // The peak is squared, so that cascades which peak together are worth more than the same cascades
 // one after another. Overshooting the quorum is worth nothing.
 fn promise(ahead: Forecast, site: Site) -> Int {
+  claim 0 <= result <= 1200
+
+  // A site gets the top scores exactly when it will win, with every dancer who tires counted out.
+  claim (result > 540) == ahead.is_won_by(site)
+
+  proof sum_bounds(ahead.steps[1..], step => Int(step.swarm.head_count(site)), 0, bee_count)
   peak = min(ahead.steps[ahead.peak_step(site)].swarm.head_count(site), quorum)
   turnout = ahead.steps[1..].sum(step => Int(step.swarm.head_count(site)))
   bonus = if ahead.is_within_reach(site) { reach_score - delay_cost * ahead.steps.size } else { 0 }
+  prove 0 <= peak * peak <= 324
   peak * peak + turnout + bonus
+}
+
+// No win that's still to come scores as much as a win at this moment would.
+proof fn later_wins_score_less(position: Game, site: Site, depth: Int, score: Int) {
+  require can_force(position, site, depth, score)
+  decreases max(depth, 0)
+  claim score <= win_score - progress(position)
+  claim has_won(position, site) or score < win_score - progress(position)
+
+  if depth > 0 {
+    spec now = responded(position)
+    if now.mover() is some(mover) {
+      prove now.is_legal(now.scout(mover))
+      prove every target in 0..bee_count {
+        if now.is_legal(target) and can_force(now.after(target), site, depth - 1, score) {
+          score < win_score - progress(position)
+        }
+      } by {
+        later_wins_score_less(now.after(target), site, depth - 1, score)
+      }
+    }
+  }
 }
