@@ -1,4 +1,5 @@
-import ./fixtures { chain_game, run_of }
+import ./deal
+import ./fixtures { chain_game, random_story, run_of }
 import ./forecast { Forecast }
 import ./story { Story }
 
@@ -32,4 +33,21 @@ test "a bee who's recruited by two cascades joins the newer" {
   }
 
   expect follow(played.moments)[1].for_site(:oak).map(one => one.size) == [1, 2]
+}
+
+test "a cascade dates from a new dance by its own scout" (seed: deal.Seed, picks: [u8; 48]) {
+  moments = random_story(seed, picks).moments
+  var dances = List<(Site, Int)>()
+  for i in 1..moments.size {
+    site = moments[i - 1].mover() else continue
+    if moments[i - 1].swarm.moods[moments[i].scout(site)] == :undecided {
+      dances.push((site, moments[i].round))
+    }
+  }
+
+  for census in follow(moments) {
+    names = census.cascades.map(one => (one.site, one.began))
+    expect names.all(name => dances.has(name) and name.1 <= census.round)
+    expect Set.of(names).size == names.size
+  }
 }

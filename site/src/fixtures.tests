@@ -1,7 +1,9 @@
 // Small networks and swarms, whose futures can be worked out by hand.
 import ./bee { Mood, Threshold }
 import ./cluster { BeeId, Cluster, bee_count }
+import ./deal { Seed }
 import ./game { Game }
+import ./story { Story }
 import ./swarm { Swarm }
 
 // Every bee in one line, each linked to the next.
@@ -31,4 +33,17 @@ pub fn chain_game(
   tower_scout: BeeId = 42,
 ) -> Game {
   Game(chain(threshold: threshold), swarm_of(moods), oak_scout, tower_scout)
+}
+
+// A game on a dealt cluster, in which each pick chooses among the legal moves.
+pub fn random_story(seed: Seed, picks: [u8]) -> Story {
+  var played = Story(deal.new_game(seed))
+  for pick in picks {
+    moves = played.now().moves()
+    if moves.is_empty() { break }
+    expect played.play(moves[Int(pick) % moves.size])
+    played.respond()
+  }
+
+  played
 }

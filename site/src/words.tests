@@ -1,6 +1,5 @@
 import ./deal
-import ./fixtures { chain, chain_game, run_of, swarm_of }
-import ./story { Story }
+import ./fixtures { chain, chain_game, random_story, run_of, swarm_of }
 
 test "the rival counts who'll tire before she says that the quorum is within reach" {
   fresh = chain_game(run_of(10, 16, :dancing(:tower, 2)))
@@ -92,15 +91,7 @@ fn plain_fading(ahead: Forecast, site: Site) -> Text? {
 }
 
 test "a site is said to fade exactly when it's fading" (seed: deal.Seed, picks: [u8; 48]) {
-  var played = Story(deal.new_game(seed))
-  for pick in picks {
-    moves = played.now().moves()
-    if moves.is_empty() { break }
-    expect played.play(moves[Int(pick) % moves.size])
-    played.respond()
-  }
-
-  for moment in played.moments {
+  for moment in random_story(seed, picks).moments {
     ahead = Forecast(moment)
     (censuses, preview) = (cascades.follow(ahead.steps), consequence(ahead))
     for site in Site.all {
@@ -111,6 +102,37 @@ test "a site is said to fade exactly when it's fading" (seed: deal.Seed, picks: 
       } else {
         expect not caption.contains("fades") and not preview.contains("{site.nickname} fades")
       }
+    }
+  }
+}
+
+test "a caption's cascades add up to the forecast for its round" (
+  seed: deal.Seed,
+  picks: [u8; 48],
+) {
+  moments = random_story(seed, picks).moments
+  for i, moment in moments {
+    // The chart joins the past to a forecast from this moment, or from a previewed move.
+    is_preview = moment.mover() is not none and i + 1 < moments.size and i % 2 == 0
+    ahead = Forecast(if is_preview { moments[i + 1] } else { moment })
+    censuses = cascades.follow(moments[..i + 1] + ahead.steps)
+    expect censuses.map(census => census.round) == List.filled_by(censuses.size, n => n + 1)
+
+    for own in Site.all {
+      (_, some(rest)) =
+        about_peak(ahead, censuses, own).cut_text(" together in round ") else continue
+      numbers =
+        rest.replace(":", "").replace(".", "").words().list().filter_map(word => word.to_int())
+      (round, parts, total) = (numbers[0], numbers[1..numbers.size - 1], numbers[numbers.size - 1])
+      site = if ahead.steps.any(step => step.outcome() == some(Outcome.chosen(own.rival()))) {
+        own.rival()
+      } else {
+        own
+      }
+
+      then =
+        ahead.steps.first_where(step => step.round > round) else ahead.steps[ahead.steps.size - 1]
+      expect parts.size >= 2 and parts.sum() == total and total == then.swarm.head_count(site)
     }
   }
 }
