@@ -3,7 +3,10 @@ import icons { Icon }
 import widgets/shortcuts { Command }
 import ./attention
 import ./bee { Site }
+import ./saved { Saved }
 import ./session
+import ./story { Story }
+import ./views/bee_button { BeeButton }
 import ./views/board { Board }
 import ./views/chart { Chart }
 import ./views/help { Help }
@@ -11,6 +14,14 @@ import ./views/new_game { NewGame }
 import ./views/tally { Tally }
 import ./views/thoughts { Thoughts }
 import ./views/turn { Turn }
+
+// A person moves only by pressing a bee, and the game changes in no other way than these. Each
+// function that's listed has claims of its own, apart from those that start or resume a game.
+claim never uses session.play except [attention.press]
+claim never uses attention.press except [BeeButton]
+claim never uses Story.play except [session.play, session.move_rival, Saved.resume]
+claim never uses Story.take_back except [session.undo]
+claim never uses Story.new except [session.start, Saved.resume]
 
 type Action = hint | undo | new_game | help
 type Popup = new_game | help
@@ -26,6 +37,8 @@ var popup: Popup? = none
 var listener = shortcuts.Listener()
 
 fn run(chosen: Action) {
+  claim chosen == :undo or identical(session.history, old session.history)
+
   match chosen {
     :hint => attention.ask_for_hint()
     :undo => session.undo()

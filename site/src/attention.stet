@@ -47,19 +47,40 @@ pub live awaiting_tap: BeeId? = if @subject is none and @hint?.occasion == sessi
 pub live outlook =
   Forecast(if @previewed is some(id) { session.now.after(id) } else { session.now })
 
-pub fn set_touching(is_finger: Bool) { @is_touching = is_finger }
+pub fn set_touching(is_finger: Bool) {
+  claim identical(session.history, old session.history)
+
+  @is_touching = is_finger
+}
 
 pub fn look_at(id: BeeId) {
+  claim identical(session.history, old session.history)
+
   if @is_touching { return }
   @pointed = id
   @tap = none
 }
 
 pub fn look_away(id: BeeId) {
+  claim identical(session.history, old session.history)
+
   if @pointed == id { @pointed = none }
 }
 
 pub fn press(id: BeeId) {
+  spec occasion = old session.occasion
+  spec was_tapped = old @tap == some(Tap { occasion, target: id })
+  spec was_hinted = old @hint is some(given) and given.occasion == occasion and given.target == id
+
+  // A finger's first tap on a bee since the game last changed only chooses her.
+  claim if old @is_touching and not was_tapped and not was_hinted {
+    identical(session.history, old session.history) and @tap == some(Tap { occasion, target: id })
+  }
+
+  // A second tap goes to her, as a click or a key does at once.
+  claim if was_tapped or not old @is_touching { session.play(id) called }
+  claim session.play.calls.size <= 1
+
   if @is_touching and @awaiting_tap != id {
     @tap = Tap { occasion: session.occasion, target: id }
     @pointed = none
@@ -70,6 +91,8 @@ pub fn press(id: BeeId) {
 }
 
 pub fn ask_for_hint() {
+  claim identical(session.history, old session.history)
+
   if not session.is_persons_turn { return }
   target = planner.choose(session.now, hint_skill) else return
   @hint = Hint { position: session.now, occasion: session.occasion, target }

@@ -44,6 +44,19 @@ test "the arrows move among the bees, and Enter plays" {
   expect bees_with(tab, " .dancing") == [7]
 }
 
+test "a bee that's only pointed at, focused or hinted is never played" {
+  tab = open_against(each("keen", "friend"))
+  for id in [13, 21, 24] {
+    tab.hover(bee(id))
+    tab.focus(bee(id))
+    for key in ["left", "right", "up", "down", "h", "escape", "tab"] { tab.press(key) }
+    tab.hover(css("h1"))
+  }
+
+  wait(5s)
+  expect text_of(tab, ".tally b") == "0 | 0" and tab.is_disabled("Undo")
+}
+
 fn tap_new_game(tab: BrowserTab, cluster: Int) {
   tab.tap("New game")
   tab.type(css("#seed"), "{cluster}")

@@ -36,7 +36,8 @@ pub fn Cluster.link(edit self, a: BeeId, b: BeeId) {
   claim every from in 0..bee_count {
     every to in 0..bee_count {
       @bees[from].neighbors.has(to)
-        == ((old @bees)[from].neighbors.has(to) or (a != b and ((from, to) == (a, b) or (from, to) == (b, a))))
+        == ((old @bees)[from].neighbors.has(to)
+          or (a != b and ((from, to) == (a, b) or (from, to) == (b, a))))
     }
   }
 

@@ -32,7 +32,8 @@ pub fn about(ahead: Forecast) -> Remark {
 
   // A shortfall is that of her best round, and she blames it on those who'll tire exactly when
   // they'd have made it up.
-  claim if last > 0 and result is :too_many_tire(shortfall, round) | :falls_short(shortfall, round) {
+  claim if last > 0
+      and result is :too_many_tire(shortfall, round) | :falls_short(shortfall, round) {
     step = ahead.step_of(round)
     step >= 1
       and ahead.is_first_high(:tower, step)

@@ -52,10 +52,19 @@ pub fn start(take next: Setup) {
 }
 
 pub fn play(target: BeeId) {
+  spec rival = old @chosen.rival
+
+  // A person only moves her own scout, once, and to the bee that she chose.
+  claim before Story.play(story, played) { rival.awaits_person(story.now()) and played == target }
+  claim Story.play.calls.size == Int(rival.awaits_person(old @history.now()))
+  claim after Story.play(_, _) returned true { save called }
+
   if @is_persons_turn and @history.play(target) { save() }
 }
 
 pub fn undo() {
+  claim before Story.take_back(_, rival) { rival == old @chosen.rival }
+
   @history.take_back(@chosen.rival)
   @rewinds += 1
   save()
@@ -70,6 +79,19 @@ task take_other_turns {
 }
 
 fn move_rival() {
+  // The computer never moves for a person.
+  claim before Story.play(story, _) {
+    story.now().mover() is some(:tower) and old @chosen.rival != :friend
+  }
+
+  // On its own turn, it does move.
+  claim if old @history.now().mover() is some(:tower) and old @chosen.rival != :friend {
+    Story.play returned true
+  }
+
+  claim after Story.play(_, _) returned true { save called }
+
+  if @is_persons_turn { return }
   skill = @chosen.rival.skill else return
   target = planner.choose(@now, skill, seed: @chosen.seed * @now.round) else return
   if @history.play(target) { save() }

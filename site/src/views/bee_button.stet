@@ -47,6 +47,9 @@ pub view BeeButton(id: BeeId) {
 }
 
 fn press_key(id: BeeId, event: KeyEvent) {
+  // The arrows only look around.
+  claim event.key == "Enter" or event.key == " " or attention.press never called
+
   attention.set_touching(false)
   match event.key {
     "Enter" | " " => if not event.repeat { attention.press(id) }
