@@ -23,6 +23,12 @@ test "a reload keeps the game, and what was undone stays undone" with test_tabs 
   expect bees_with(open_tab("/"), " .dancing") == [12, 21, 28]
 }
 
+test "the key for Undo leaves the kept game alone when there's nothing to undo" with test_tabs {
+  open_for_two().click(bee(21))
+  open_tab("/?cluster=2&rival=friend").press("u")
+  expect bees_with(open_tab("/"), " .dancing") == [21]
+}
+
 test "a rival who's interrupted by a reload still makes her move" with test_tabs {
   tab = open_against("keen")
   tab.click(bee(21))

@@ -64,7 +64,9 @@ pub fn play(target: BeeId) {
 
 pub fn undo() {
   claim before Story.take_back(_, rival) { rival == old @chosen.rival }
+  claim (save called) == old @can_undo
 
+  if not @can_undo { return }
   @history.take_back(@chosen.rival)
   @rewinds += 1
   save()
