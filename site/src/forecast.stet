@@ -213,6 +213,12 @@ pub fn Forecast.trend(self, site: Site) -> Trend {
 
 // The first step at which a bee is dancing, and for which site.
 pub fn Forecast.first_dance(self, id: BeeId) -> (Int, Site)? {
+  spec first = @steps.find_where(step => step.swarm.moods[id] is :dancing(_, _))
+  claim (result is none) == (first is none)
+  claim if result is some((n, site)) {
+    first == some(n) and @steps[n].swarm.moods[id].supports(site)
+  }
+
   for n, step in @steps {
     if step.swarm.moods[id] is :dancing(site, _) { return (n, site) }
   }

@@ -15,6 +15,9 @@ pub fn Saved.from(chosen: Setup, history: Story) -> Saved {
 
 // Picks up the saved game if it's the chosen one, and otherwise starts that afresh.
 pub fn Saved.resume(self, chosen: Setup) -> Story {
+  claim result.moments[0] == deal.new_game(chosen.seed)
+  claim @setup == some(chosen) or result.moments.size == 1
+
   var history = Story(deal.new_game(chosen.seed))
   if @setup != chosen { return history }
   for target in @targets {

@@ -1,5 +1,7 @@
 import test_tabs { css, open_tab, wait }
+import ./fixtures { random_story }
 import ./playing { bee, bees_with, open_against, open_for_two, play_out, text_of }
+import ./setup { Rival }
 
 test "any game comes back as it was saved" (seed: deal.Seed, picks: List<u8>) {
   chosen = Setup { seed, rival: :friend }
@@ -14,6 +16,25 @@ test "any game comes back as it was saved" (seed: deal.Seed, picks: List<u8>) {
   expect Saved.from(chosen, history).resume(chosen) == history
 }
 
+test "a game comes back from any moment, with any response it was owed" (
+  seed: deal.Seed,
+  picks: [u8; 48],
+  stop: u8,
+  undos: List<Rival>,
+) {
+  chosen = Setup { seed, rival: :friend }
+  var history = Story(deal.new_game(seed))
+  for move in random_story(seed, picks[..Int(stop) % 49]).moves() {
+    history.respond()
+    expect history.play(move.target)
+  }
+
+  for rival in undos { history.take_back(rival) }
+  resumed = Saved.from(chosen, history).resume(chosen)
+  history.respond()
+  expect resumed == history
+}
+
 test "a reload keeps the game, and what was undone stays undone" with test_tabs {
   tab = open_for_two()
   play_out(tab, [21, 12, 19])
@@ -21,6 +42,21 @@ test "a reload keeps the game, and what was undone stays undone" with test_tabs 
   tab.reload()
   expect text_of(tab, "#round, #headline, .tally b") == "Round 2 of 24 | Bell Tower to move | 2 | 1"
   expect bees_with(open_tab("/"), " .dancing") == [12, 21, 28]
+}
+
+test "a new game is kept at once, so that it doesn't resume the last one" with test_tabs {
+  tab = open_for_two()
+  tab.click(bee(21))
+  tab.click("New game")
+  tab.type(css("#seed"), "1")
+  tab.click("Start")
+  tab.reload()
+  expect text_of(tab, ".tally b") == "0 | 0"
+}
+
+test "a game between friends isn't resumed against the computer" with test_tabs {
+  open_for_two().click(bee(21))
+  expect text_of(open_against("keen"), ".tally b") == "0 | 0"
 }
 
 test "the key for Undo leaves the kept game alone when there's nothing to undo" with test_tabs {

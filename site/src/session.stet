@@ -44,6 +44,8 @@ fn setup_in_address() -> Setup? {
 fn save() { @kept.set(Saved.from(@chosen, @history)) }
 
 pub fn start(take next: Setup) {
+  claim save called
+
   @history = Story(deal.new_game(next.seed))
   @rewinds += 1
   router.replace("?cluster={next.seed}&rival={next.rival.name}")
@@ -86,7 +88,12 @@ fn move_rival() {
     story.now().mover() is some(:tower) and old @chosen.rival != :friend
   }
 
-  // On its own turn, it does move.
+  // On its own turn, it makes the move that the search chose, at the chosen rival's strength.
+  claim before planner.choose(position, skill, _) {
+    position == old @history.now() and some(skill) == old @chosen.rival.skill
+  }
+
+  claim before Story.play(_, target) { planner.choose returned some(target) }
   claim if old @history.now().mover() is some(:tower) and old @chosen.rival != :friend {
     Story.play returned true
   }

@@ -86,9 +86,28 @@ pub fn Story.take_back(edit self, rival: Rival) {
   @moments.truncate(moment + 1)
 }
 
+// Whether this is the move between two moments. It's a stop signal if it cost the rival a dancer.
+spec fn records(move: Move, before: Game, after: Game) -> Bool {
+  before.mover() == some(move.site)
+    and is_move(before, move.target, after)
+    and move.is_stop
+      == (before.swarm.moods[move.target] is :dancing(_, _)
+        and after.swarm.moods[move.target] == :resting)
+}
+
 pub fn Story.moves(self) -> List<Move> {
+  // Each turn is listed once, in order, since a game is saved as this list.
+  spec turns = range_list(1, @moments.size).filter(i => @moments[i - 1].mover() is not none)
+  claim result.size == turns.size
+  claim every n, i in turns { records(result[n], @moments[i - 1], @moments[i]) }
+
   var moves = List<Move>()
   for i in 1..@moments.size {
+    spec done = range_list(1, i).filter(at => @moments[at - 1].mover() is not none)
+
+    invariant moves.size == done.size
+    invariant every n, at in done { records(moves[n], @moments[at - 1], @moments[at]) }
+
     before = @moments[i - 1]
     site = before.mover() else continue
     target = @moments[i].scout(site)
