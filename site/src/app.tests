@@ -1,6 +1,8 @@
 import test_tabs { css, wait }
 import ./deal
-import ./playing { bee, bees_with, open_against, open_for_two, play_out, text_of }
+import ./playing {
+  bee, bees_with, id_of, open_against, open_for_two, open_saved, play_out, text_of, tower_decline,
+}
 
 with test_tabs
 
@@ -71,6 +73,9 @@ test "a rival who's left alone announces her quorum, and then gets it" {
 
   expect has_warned and text_of(tab, "#headline") == "The swarm flies to the Bell Tower!"
   expect tab.count(css(".choice")) == 0
+
+  // Only a win earns a harder rival.
+  expect text_of(tab, "aside .primary") == "Another swarm"
 }
 
 test "the rules open from the toolbar, and the keys do nothing behind them" {
@@ -124,6 +129,13 @@ test "the rival's sum counts the dancers who will tire" {
   tab.reload()
   expect text_of(tab, "#thoughts .sum") == "5 dancing − 1 to tire + 1 to join = 5"
   expect text_of(tab, "#thoughts q") == "As things stand, I'll still be 13 short in round 4."
+}
+
+test "the rival's sum tells those who'll tire from those who'll join" {
+  // Her 6 dancers are 5 after round 4, as the chart's test has it.
+  tab = open_saved(101, "keen", tower_decline.words().list().map(name => id_of(name)))
+  expect text_of(tab, "#tally-tower small") == "1 tires this round"
+  expect text_of(tab, "#thoughts .sum") == "6 dancing − 1 to tire + 0 to join = 5"
 }
 
 test "random clicks, keys and reloads don't break the page" {

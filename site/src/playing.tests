@@ -33,6 +33,15 @@ pub fn open_after(cluster: Int, moves: Str) -> BrowserTab {
   tab
 }
 
+// Opens a game after the given moves, which may be ones that the rival wouldn't have made.
+pub fn open_saved(cluster: Int, rival: Str, targets: [Int]) -> BrowserTab {
+  tab = open_tab("/?cluster={cluster}&rival={rival}")
+  moves = targets.map(id => "{id}").join(",")
+  tab.store(:local, "game", "\{\"setup\":\{\"seed\":{cluster},\"rival\":\"{rival}\"},\"targets\":[{moves}]}")
+  tab.reload()
+  tab
+}
+
 // The bees that match the end of a selector, such as ".choice" or " .resting".
 pub fn bees_with(tab: BrowserTab, selector: Str) -> List<Int> {
   List.filled_by(bee_count, id => id).filter(id => tab.count(css("#bee-{id}{selector}")) > 0)

@@ -29,6 +29,8 @@ test "a bee says who's pressing her" {
   torn = chain_game([(0, :dancing(:oak, 4)), (2, :dancing(:tower, 4))])
   expect about_bee(torn, 1) == "Aster needs 1 dancing neighbor. She's torn, with 1 for each site."
   expect about_bee(torn, 3) == "Basil needs 1 dancing neighbor. She has 1 for the Tower."
+  expect about_bee(chain_game([(0, :dancing(:oak, 4))], threshold: 2), 1)
+    == "Aster needs 2 dancing neighbors. She has 1 for the Oak."
 
   var forked = chain()
   forked.link(1, 3)
@@ -41,12 +43,25 @@ test "a bee says who's pressing her" {
   expect about_bee(swayed, 1).ends_with("She has 1 for the Oak and 2 for the Tower.")
 }
 
+test "a dance for a resting bee is said to be in vain" {
+  now = chain_game([(1, :resting)])
+  expect deed(now, :oak, 1) == "Dance in vain for Aster, who's resting"
+  expect about_bee(now, 1) == "Aster is resting, and ignores every dance this round."
+}
+
+test about_move {
+  Move { site: :oak, target: 0, is_stop: false }   => "The Oak's scout danced for Acacia."
+  Move { site: :tower, target: 42, is_stop: true } => "The Tower's scout silenced Zinnia."
+}
+
 test "a cascade that's still growing at the horizon isn't said to peak" {
   // Four bees are dancing at a time, until the cascade passes the fork at bee 4.
   var forked = chain()
   forked.link(4, 20)
   ahead = Forecast(Game(forked, swarm_of([(0, :dancing(:oak, 4))]), 0, 42))
   expect consequence(ahead) == "Left alone after that, the Oak climbs to 5 by round 5."
+  expect about_peak(ahead, cascades.follow(ahead.steps), :oak)
+    == "The Oak is still climbing in round 5, with 5."
 }
 
 test "a win by a scout's own dance is summed up in the round of that dance" {
@@ -54,6 +69,7 @@ test "a win by a scout's own dance is summed up in the round of that dance" {
   won = near.after(0)
   expect about_peak(Forecast(won), cascades.follow([near, won]), :oak)
     == "The Oak's cascades peak together in round 1: 17 + 1 = 18."
+  expect consequence(Forecast(won)) == "With that, the Oak wins the swarm at once."
 }
 
 test "a site that wins a dead heat by losing fewer dancers isn't said to peak" {

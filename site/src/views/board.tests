@@ -25,3 +25,12 @@ test "links join the right bees, and a dance flows outward along them" {
   expect tab.count(css(`.urging.oak[d="M199 300 L242 224"]`)) == 1
   expect tab.count(css(`.urging.oak[d="M199 300 L242 376"]`)) == 1
 }
+
+test "a dancer only presses the bees who are undecided" {
+  tab = open_for_two()
+  play_out(tab, [13, 20])
+
+  // Bee 13 has recruited bee 21, so she's left pressing bee 6.
+  expect tab.count(css(`.urging[d^="M199 300 "]`)) == 1
+  expect tab.count(css(`.urging.oak[d="M199 300 L242 224"]`)) == 1
+}

@@ -1,5 +1,7 @@
 import test_tabs { css }
-import ../playing { bee, id_of, open_after, open_for_two, play_out, text_of, tower_decline }
+import ../playing {
+  bee, id_of, open_after, open_against, open_for_two, play_out, text_of, tower_decline,
+}
 
 with test_tabs
 
@@ -18,6 +20,17 @@ test "the chart has the rounds that were played, and then the forecast" {
   first = css(".column:not(.forecast) .oak rect")
   expect tab.attribute(first, "height") == "10" and tab.attribute(first, "y") == "94"
   expect tab.attribute(css(".quorum.oak"), "y1") == "14"
+
+  // The Tower's hang from the lane's other edge.
+  hanging = css(".column:not(.forecast) .tower rect")
+  expect tab.attribute(hanging, "height") == "10" and tab.attribute(hanging, "y") == "122"
+  expect tab.attribute(css(".quorum.tower"), "y1") == "212"
+}
+
+test "the caption stays on the player's site while the rival thinks" {
+  tab = open_against("keen")
+  tab.click(bee(21))
+  expect text_of(tab, "#peak") == "The Oak's one cascade peaks at 2 in round 1."
 }
 
 test "a previewed dance is stacked on the cascade that's already running" {
