@@ -47,6 +47,8 @@ pub fn follow(moments: [Game]) -> List<Census> {
     spec done = range_list(0, i).filter(at => ends_round(moments, at))
 
     invariant every earlier in 0..i - 1 { moments[earlier].outcome() is none }
+
+    // There's a census for each round that has ended so far, and it has that moment's head counts.
     invariant censuses.size == done.size
     invariant every n, at in done {
       censuses[n].round == moments[at - 1].round and adds_up(censuses[n].cascades, moments[at])

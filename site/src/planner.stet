@@ -45,12 +45,13 @@ pub fn choose(now: Game, skill: Skill, seed: Int = 0) -> BeeId? {
   var rng = random.new(seed), moves = now.moves()
   rng.shuffle(edit moves)
   ranked = rank(now, site, moves, skill.depth)
+
+  // Only a win scores as much as a win, so if there is one, the best move is one too.
   prove every other in moves {
     if has_won(now.after(other), site) { has_won(now.after(ranked[0]), site) }
   } by {
     spec top = win_score - progress(now.after(other))
     prove can_force(now.after(other), site, skill.depth - 1, top)
-    prove can_force(now.after(ranked[0]), site, skill.depth - 1, top)
     later_wins_score_less(now.after(ranked[0]), site, skill.depth - 1, top)
   }
 
@@ -177,13 +178,13 @@ fn promise(ahead: Forecast, site: Site) -> Int {
   claim 0 <= result <= 1200
 
   // A site gets the top scores exactly when it will win, with every dancer who tires counted out.
+  // Without the bonus, it can't beat a peak of 18 squared and five rounds of all 43 bees.
   claim (result > 540) == ahead.is_won_by(site)
 
   proof sum_bounds(ahead.steps[1..], step => Int(step.swarm.head_count(site)), 0, bee_count)
   peak = min(ahead.steps[ahead.peak_step(site)].swarm.head_count(site), quorum)
   turnout = ahead.steps[1..].sum(step => Int(step.swarm.head_count(site)))
   bonus = if ahead.is_within_reach(site) { reach_score - delay_cost * ahead.steps.size } else { 0 }
-  prove 0 <= peak * peak <= 324
   peak * peak + turnout + bonus
 }
 

@@ -37,7 +37,11 @@ pub fn open_after(cluster: Int, moves: Str) -> BrowserTab {
 pub fn open_saved(cluster: Int, rival: Str, targets: [Int]) -> BrowserTab {
   tab = open_tab("/?cluster={cluster}&rival={rival}")
   moves = targets.map(id => "{id}").join(",")
-  tab.store(:local, "game", "\{\"setup\":\{\"seed\":{cluster},\"rival\":\"{rival}\"},\"targets\":[{moves}]}")
+  tab.store(
+    :local,
+    "game",
+    "\{\"setup\":\{\"seed\":{cluster},\"rival\":\"{rival}\"},\"targets\":[{moves}]}",
+  )
   tab.reload()
   tab
 }

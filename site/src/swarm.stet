@@ -74,10 +74,7 @@ pub proof fn each_dancer_presses_once(bees: Swarm, cluster: Cluster, id: BeeId, 
   claim bees.pressure_on(id, cluster).toward(site) == dancers.size
 
   spec heard = cluster.bees[id].neighbors.filter(other => bees.moods[other].supports(site))
-  prove heard.all_distinct(other => other)
-  prove every other in heard { other != id and cluster.are_linked(other, id) }
   prove every other in heard { range_list(0, bee_count)[other] == other }
-  prove every other in heard { dancers.has(other) }
   pigeonhole(heard, other => other, dancers)
   pigeonhole(dancers, other => other, heard)
 }
