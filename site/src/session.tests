@@ -1,5 +1,7 @@
 import test_tabs { css, wait }
-import ./playing { bee, bees_with, oak_victory, open_against, open_for_two, play_out, text_of }
+import ./playing {
+  bee, bees_with, oak_victory, open_against, open_for_two, open_saved, play_out, text_of,
+}
 
 with test_tabs
 
@@ -53,4 +55,26 @@ test "the hints beat the drowsy scout, and the keen one is offered next" {
 
   tab.click("Face the keen scout")
   expect text_of(tab, "#thoughts b") == "Keen scout:"
+}
+
+test "the keen scout stops a quorum that the swarm is about to make" {
+  // She has the last move of round 9, and only a visit to Rose keeps the Oak below 18.
+  moves = [22, 26, 10, 8, 17, 9, 23, 31, 29, 24, 32, 23, 36, 30, 24, 38, 31]
+  tab = open_saved(263, "keen", moves)
+  wait(1s)
+  expect text_of(tab, "#last-move").ends_with(" Rose.")
+  wait(1s)
+  expect text_of(tab, "#round") == "Round 10 of 24"
+}
+
+test "the keen scout takes a win that only needs the swarm to respond" {
+  tab = open_saved(743, "keen", [22, 11, 17, 35, 22, 31, 23, 7, 16])
+  wait(2s)
+  expect text_of(tab, "#headline") == "The swarm flies to the Bell Tower!"
+}
+
+test "a hint is for a move that wins this round whatever the reply, if there is one" {
+  tab = open_saved(30, "friend", [15, 18, 24, 2, 10, 29])
+  tab.click("Hint")
+  expect bees_with(tab, ".hinted") is [22 | 28 | 36 | 39]
 }
