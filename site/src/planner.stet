@@ -41,6 +41,14 @@ pub fn choose(now: Game, skill: Skill, seed: Int = 0) -> BeeId? {
     }
   }
 
+  // Nor, whatever the scores, does she pass up a win that's sure within the moves that she looks
+  // at, or walk into such a loss when another move avoids it.
+  claim if skill.shortlist == 1 and result is some(target) and now.mover() is some(site) {
+    every other in 0..bee_count {
+      if now.is_legal(other) { is_as_safe(now, site, skill.depth, target, other) }
+    }
+  }
+
   site = try now.mover()
   var rng = random.new(seed), moves = now.moves()
   rng.shuffle(edit moves)
@@ -64,6 +72,32 @@ spec fn is_as_good(now: Game, site: Site, depth: Int, one: BeeId, other: BeeId) 
   every score in 1 - win_score..=win_score {
     if can_force(now.after(other), site, depth - 1, score) {
       can_force(now.after(one), site, depth - 1, score)
+    }
+  }
+}
+
+// Whether one move is sure to win if another is, and is only sure to lose if the other is too.
+spec fn is_as_safe(now: Game, site: Site, depth: Int, one: BeeId, other: BeeId) -> Bool {
+  (chosen, passed) = (now.after(one), now.after(other))
+  (can_win(chosen, site, depth - 1) or not can_win(passed, site, depth - 1))
+    and (can_win(passed, site.rival(), depth - 1) or not can_win(chosen, site.rival(), depth - 1))
+}
+
+// Whether the site can be sure of the swarm within `depth` moves, and any response that they're
+// owed.
+spec fn can_win(position: Game, site: Site, depth: Int) -> Bool {
+  decreases max(depth, 0)
+
+  now = responded(position)
+  if depth <= 0 { return has_won(now, site) }
+  mover = now.mover() else return has_won(now, site)
+  if mover == site {
+    any target in 0..bee_count {
+      now.is_legal(target) and can_win(now.after(target), site, depth - 1)
+    }
+  } else {
+    every target in 0..bee_count {
+      if now.is_legal(target) { can_win(now.after(target), site, depth - 1) }
     }
   }
 }
