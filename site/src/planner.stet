@@ -63,6 +63,11 @@ pub fn choose(now: Game, skill: Skill, seed: Int = 0) -> BeeId? {
     later_wins_score_less(now.after(ranked[0]), site, skill.depth - 1, top)
   }
 
+  prove every other in moves { is_as_safe(now, site, skill.depth, ranked[0], other) } by {
+    scores_tell_wins(now.after(other), site, skill.depth - 1)
+    scores_tell_wins(now.after(ranked[0]), site, skill.depth - 1)
+  }
+
   if now.after(ranked[0]).is_over() { return ranked[0] }
   ranked[rng.below(min(skill.shortlist, ranked.size))]
 }
@@ -184,22 +189,23 @@ fn search(take position: Game, site: Site, depth: Int, floor: Int, ceiling: Int)
 fn appraise(position: Game, site: Site) -> Int {
   claim -win_score < result < win_score
 
-  // A game that's won or lost outweighs any forecast.
-  claim (result > 1200) == has_won(position, site)
-  claim (result < -1200) == has_won(position, site.rival())
+  // A game that's won or lost, or will be before a scout can move again, outweighs any forecast.
+  claim (result > 1200) == has_won(responded(position), site)
+  claim (result < -1200) == has_won(responded(position), site.rival())
+  claim if has_won(position, site) { result == win_score - progress(position) }
 
   // She favors a position in which her quorum will come, and shuns one in which her rival's will.
   claim if Forecast(position).is_won_by(site) { result > 0 }
   claim if Forecast(position).is_won_by(site.rival()) { result < 0 }
 
-  match position.outcome() {
-    some(:chosen(winner)) if winner == site => win_score - progress(position)
-    some(:chosen(_)) => progress(position) - win_score
+  // Once both scouts have moved, the forecast's first step is certain.
+  ahead = Forecast(position)
+  certain = ahead.steps[if position.phase == :respond and not position.is_over() { 1 } else { 0 }]
+  match certain.outcome() {
+    some(:chosen(winner)) if winner == site => win_score - progress(certain)
+    some(:chosen(_)) => progress(certain) - win_score
     some(:nightfall) => 0
-    none => {
-      ahead = Forecast(position)
-      promise(ahead, site) - promise(ahead, site.rival())
-    }
+    none => promise(ahead, site) - promise(ahead, site.rival())
   }
 }
 
@@ -240,6 +246,27 @@ proof fn later_wins_score_less(position: Game, site: Site, depth: Int, score: In
       } by {
         later_wins_score_less(now.after(target), site, depth - 1, score)
       }
+    }
+  }
+}
+
+// A site can be sure of a score above any forecast's exactly when it can be sure of the swarm, and
+// can't avoid one below exactly when its rival can.
+proof fn scores_tell_wins(position: Game, site: Site, depth: Int) {
+  decreases max(depth, 0)
+  claim can_force(position, site, depth, 1201) == can_win(position, site, depth)
+  claim can_force(position, site, depth, -1200) == not can_win(position, site.rival(), depth)
+
+  if depth > 0 {
+    spec now = responded(position)
+    prove every target in 0..bee_count {
+      if now.is_legal(target) {
+        next = now.after(target)
+        can_force(next, site, depth - 1, 1201) == can_win(next, site, depth - 1)
+          and can_force(next, site, depth - 1, -1200) == not can_win(next, site.rival(), depth - 1)
+      }
+    } by {
+      if now.is_legal(target) { scores_tell_wins(now.after(target), site, depth - 1) }
     }
   }
 }
