@@ -1,0 +1,104 @@
+#!/usr/bin/env python3
+"""Checks where a press lands while the bees are moving.
+
+A page test finishes every CSS animation after each step, so it can't see this. Here Chromium runs
+the built site with its animations held still, and each is set to the time that's being tried.
+"""
+import functools, http.server, json, os, shutil, subprocess, sys, tempfile, threading, time
+
+
+class QuietHandler(http.server.SimpleHTTPRequestHandler):
+    def log_message(self, *_):
+        pass
+
+
+class Tab:
+    """A tab in Chromium, which takes commands on descriptor 3 and answers on 4."""
+
+    def __init__(self, chromium, profile, address):
+        self.address, self.sent, self.unread, self.session = address, 0, b"", {}
+        self.browser = subprocess.Popen(
+            ["sh", "-c", 'exec "$@" 3<&0 4>&1 </dev/null >/dev/null 2>&1', "sh", chromium,
+             "--headless", "--no-sandbox", "--remote-debugging-pipe", f"--user-data-dir={profile}"],
+            stdin=subprocess.PIPE, stdout=subprocess.PIPE, bufsize=0)
+        target = self.send("Target.createTarget", url="about:blank")
+        self.session = self.send("Target.attachToTarget", flatten=True, **target)
+        self.send("Emulation.setDeviceMetricsOverride",
+                  width=1280, height=800, deviceScaleFactor=1, mobile=False)
+        self.send("Animation.enable")
+        self.send("Animation.setPlaybackRate", playbackRate=0)
+
+    def send(self, method, **params):
+        self.sent += 1
+        command = {"id": self.sent, "method": method, "params": params, **self.session}
+        self.browser.stdin.write(json.dumps(command).encode() + b"\0")
+        while True:
+            while b"\0" not in self.unread:
+                self.unread += self.browser.stdout.read(1 << 16) or sys.exit("Chromium has gone")
+            message, self.unread = self.unread.split(b"\0", 1)
+            reply = json.loads(message)
+            if reply.get("id") == self.sent:
+                return reply["result"]
+
+    def run(self, code):
+        reply = self.send("Runtime.evaluate", expression=code, returnByValue=True)
+        assert "exceptionDetails" not in reply, reply
+        return reply["result"].get("value")
+
+    def wait_for(self, code):
+        for _ in range(600):
+            if self.run(f"Boolean({code})"):
+                return
+            time.sleep(0.1)
+        sys.exit(f"this never came true: {code}")
+
+    def load(self):
+        self.run("window.isOld = true")
+        self.send("Page.navigate", url=self.address)
+        self.wait_for("!window.isOld && document.querySelector('.bee')")
+
+    def open_game(self, targets):
+        """Opens a game between friends on cluster 1, after these moves."""
+        self.load()
+        saved = json.dumps({"setup": {"seed": 1, "rival": "friend"}, "targets": targets})
+        self.run(f"localStorage.game = {json.dumps(saved)}")
+        self.load()
+        self.wait_for("document.querySelector('.ripple')?.getAnimations().length")
+
+    def set_time(self, milliseconds):
+        self.run(f"document.getAnimations().forEach(one => one.currentTime = {milliseconds})")
+
+    def mouse(self, kinds, bee, x=0, y=0):
+        """Sends events to a point that's measured from a bee's middle, in the scene's units."""
+        at = self.run(f"""(({{x, y}}) => ({{x, y}}))(new DOMPoint({x}, {y})
+            .matrixTransform(document.querySelector('#bee-{bee} .cell').getScreenCTM()))""")
+        for kind in kinds:
+            self.send("Input.dispatchMouseEvent", type=kind, button="left", clickCount=1, **at)
+
+
+def check_click_beside_a_ripple(tab):
+    # Dahlia has just begun to dance, and the click is on the tail of Borage, who hangs above her.
+    tab.open_game([21, 12])
+    tab.set_time(850)
+    tab.mouse(["mousePressed", "mouseReleased"], bee=5, y=24)
+    tab.wait_for("JSON.parse(localStorage.game).targets.length == 3")
+    played = tab.run("JSON.parse(localStorage.game).targets[2]")
+    assert played == 5, f"a click on bee 5 played bee {played}"
+
+
+def main():
+    chromium = (os.environ.get("CHROME") or os.environ.get("CHROME_PATH")
+                or shutil.which("chromium") or sys.exit("this needs Chromium"))
+    handler = functools.partial(QuietHandler, directory=os.environ["SITE"])
+    server = http.server.ThreadingHTTPServer(("127.0.0.1", 0), handler)
+    threading.Thread(target=server.serve_forever, daemon=True).start()
+    with tempfile.TemporaryDirectory(ignore_cleanup_errors=True) as profile:
+        tab = Tab(chromium, profile, f"http://127.0.0.1:{server.server_port}/")
+        try:
+            check_click_beside_a_ripple(tab)
+        finally:
+            tab.browser.terminate()
+            tab.browser.wait()
+
+
+main()
