@@ -68,9 +68,9 @@ class Tab:
     def set_time(self, milliseconds):
         self.run(f"document.getAnimations().forEach(one => one.currentTime = {milliseconds})")
 
-    def mouse(self, kinds, bee, x=0, y=0):
-        """Sends events to a point that's measured from a bee's middle, in the scene's units."""
-        at = self.run(f"""(({{x, y}}) => ({{x, y}}))(new DOMPoint({x}, {y})
+    def mouse(self, kinds, bee, y=0):
+        """Sends events to a bee's middle, or `y` of the scene's units below it."""
+        at = self.run(f"""(({{x, y}}) => ({{x, y}}))(new DOMPoint(0, {y})
             .matrixTransform(document.querySelector('#bee-{bee} .cell').getScreenCTM()))""")
         for kind in kinds:
             self.send("Input.dispatchMouseEvent", type=kind, button="left", clickCount=1, **at)
@@ -86,6 +86,30 @@ def check_click_beside_a_ripple(tab):
     assert played == 5, f"a click on bee 5 played bee {played}"
 
 
+# Lists the bees who have a point in their cell at which a press would go to something else.
+COVERED_BEES = """[...document.querySelectorAll('.bee')].filter(bee => {
+  const cell = bee.querySelector('.cell'), toScreen = cell.getScreenCTM()
+  for (let x = -39; x <= 39; x += 6) for (let y = -45; y <= 45; y += 6) {
+    if (!cell.isPointInFill(new DOMPoint(x, y))) continue
+    const at = new DOMPoint(x, y).matrixTransform(toScreen)
+    if (!bee.contains(document.elementFromPoint(at.x, at.y))) return true
+  }
+}).map(bee => bee.id)"""
+
+
+def check_nothing_covers_a_cell(tab):
+    # These show a preview with a cross, a stop signal, and the swarm's flight after a win.
+    crowded = [14, 19, 17, 15, 15, 18, 19]
+    for targets in [crowded, crowded + [17], [0, 5, 12, 15, 17, 10, 8, 26, 37, 23]]:
+        tab.open_game(targets)
+        tab.mouse(["mouseMoved"], bee=17)
+        tab.wait_for("document.querySelector('.subject')")
+        for milliseconds in [0, 150, 450, 850, 1250, 3000]:
+            tab.set_time(milliseconds)
+            covered = tab.run(COVERED_BEES)
+            assert not covered, f"{milliseconds} ms after {targets}, something covers {covered}"
+
+
 def main():
     chromium = (os.environ.get("CHROME") or os.environ.get("CHROME_PATH")
                 or shutil.which("chromium") or sys.exit("this needs Chromium"))
@@ -95,6 +119,7 @@ def main():
     with tempfile.TemporaryDirectory(ignore_cleanup_errors=True) as profile:
         tab = Tab(chromium, profile, f"http://127.0.0.1:{server.server_port}/")
         try:
+            check_nothing_covers_a_cell(tab)
             check_click_beside_a_ripple(tab)
         finally:
             tab.browser.terminate()
