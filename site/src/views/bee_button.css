@@ -8,6 +8,10 @@
 .hinted .cell { fill: #9dffb040; stroke: #9dffb0; stroke-width: 5; animation: pulse 0.7s 6 alternate }
 .bee:focus-visible .cell { stroke: #fff; stroke-width: 5 }
 
+/* Only her cell takes a press, since her ripple and her badge reach beyond it. */
+.bee { pointer-events: none }
+.cell { pointer-events: auto }
+
 .cross { stroke: #ff5d47; stroke-width: 8; stroke-linecap: round }
 
 /* The prospects appear in the order in which the bees would join. */
