@@ -119,6 +119,15 @@ test "a finger is told to tap, wherever it touched, and a mouse to point" {
   expect text_of(tab, "#advice").ends_with(" Point at a lit bee to see what would follow.")
 }
 
+test "after a touch, Tab still previews the bee that Enter would go to" {
+  tab = open_for_two()
+  tab.tap(bee(id_of("Holly")))
+  tab.tap("How to play")
+  tab.press("escape")
+  tab.press("tab")
+  expect tab.is_focused(bee(id_of("Acacia"))) and text_of(tab, "#deed") == "Dance for Acacia."
+}
+
 // With only two bees, taps often fall on the same one. Daisy is also the first hint.
 type Gesture = holly | daisy | hint | undo | undo_key | new_game | pause
 
