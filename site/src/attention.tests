@@ -173,3 +173,28 @@ test "a tap plays just the bee that was chosen since the game last changed" {
     if chosen is none { expect tab.count(css(".subject")) == 0 }
   }
 }
+
+fn focused_bee(tab: BrowserTab) -> Text? {
+  if tab.count(css(".bee:focus")) == 0 { none } else { tab.attribute(css(".bee:focus"), "id") }
+}
+
+test "whatever was used before, the bee that a key moves the focus to is the one described" {
+  set_time_limit(3m)
+  tab = open_for_two()
+  places = [bee(id_of("Holly")), bee(id_of("Jasmine")), css("h1"), css("#headline"), "Hint"]
+  var rng = random.new(1), arrivals = 0
+  for _ in 0..40 {
+    place = places[rng.below(places.size)]
+    if rng.below(3) > 0 { tab.tap(place) } else { tab.hover(place) }
+    key = ["tab", "shift+tab", "left", "down"][rng.below(4)]
+    for _ in 0..4 {
+      before = focused_bee(tab)
+      tab.press(key)
+      if focused_bee(tab) is none or focused_bee(tab) == before { continue }
+      expect tab.count(css(".subject:focus")) == 1
+      arrivals += 1
+    }
+  }
+
+  expect arrivals >= 20
+}
