@@ -49,7 +49,10 @@ fn run(chosen: Action) {
 
 view Page() {
   <main
-    on.keydown={if @listener.press(event, commands) is some(chosen) { run(chosen) }}
+    on.keydown={
+      attention.set_touching(false)
+      if @listener.press(event, commands) is some(chosen) { run(chosen) }
+    }
     on.pointerdown={attention.set_touching(event.touch)}
   >
     <header>
