@@ -106,6 +106,21 @@ test "one tap takes a hint that was just asked for, but not one that Undo brough
   expect text_of(tab, ".tally b") == "1 | 0"
 }
 
+test "a hint from a game between friends isn't offered on the computer's turn" {
+  tab = open_for_two()
+  tab.click(bee(21))
+  tab.click("Hint")
+  expect tab.count(css(".hinted")) == 1
+  tab.click("New game")
+  tab.click(css("input[value=keen]"))
+  tab.type(css("#seed"), "1")
+  tab.click("Start")
+  tab.click(bee(21))
+  tab.hover(css("h1"))
+  expect text_of(tab, "#headline") == "Your rival is thinking…"
+  expect tab.count(css(".hinted, #deed, .prospect")) == 0
+}
+
 test "a finger is told to tap, wherever it touched, and a mouse to point" {
   tab = open_for_two()
   play_out(tab, [21, 12])
