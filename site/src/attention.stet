@@ -37,6 +37,10 @@ pub live previewed: BeeId? = match @subject {
   none => @hinted
 }
 
+// The page only offers a move that a person could make now.
+tested claim if @hinted is some(id) { session.choices.has(id) }
+tested claim if @previewed is some(id) { session.choices.has(id) }
+
 // The bee to whom a tap would go. Asking for a hint counts as a first tap on her.
 pub live awaiting_tap: BeeId? = if @subject is none and @hint?.occasion == session.occasion {
   @hinted
