@@ -26,14 +26,17 @@ live tapped: BeeId? = if @tap?.occasion == session.occasion { @tap?.target } els
 
 pub live subject: BeeId? = @tapped else @pointed
 
+// It's none unless a person may send a scout to this bee right now.
+fn as_choice(id: BeeId) -> BeeId? { session.choices.first_where(choice => choice == id) }
+
 pub live hinted: BeeId? = if @hint is some(given) and given.position == session.now {
-  given.target
+  as_choice(given.target)
 } else {
   none
 }
 
 pub live previewed: BeeId? = match @subject {
-  some(id) => session.choices.first_where(choice => choice == id)
+  some(id) => as_choice(id)
   none => @hinted
 }
 
