@@ -86,7 +86,10 @@ pub fn press(id: BeeId) {
 
   // A second tap goes to her, as a click or a key does at once.
   claim if was_tapped or not old @is_touching { session.play(id) called }
+
+  // No press makes two moves, or goes to any bee but the one who was pressed.
   claim session.play.calls.size <= 1
+  claim before session.play(played) { played == id }
 
   if @is_touching and @awaiting_tap != id {
     @tap = Tap { occasion: session.occasion, target: id }
