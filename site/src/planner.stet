@@ -107,6 +107,13 @@ spec fn can_win(position: Game, site: Site, depth: Int) -> Bool {
   }
 }
 
+// Whether this is the highest score that the site can be sure of.
+spec fn is_sure_of(position: Game, site: Site, depth: Int, best: Int) -> Bool {
+  every score in 1 - win_score..=win_score {
+    (best >= score) == can_force(position, site, depth, score)
+  }
+}
+
 // Puts the best move first.
 fn rank(now: Game, site: Site, moves: [BeeId], depth: Int) -> List<BeeId> {
   proved require depth >= 1 and every target in moves { now.is_legal(target) }
@@ -116,7 +123,13 @@ fn rank(now: Game, site: Site, moves: [BeeId], depth: Int) -> List<BeeId> {
 
   var scored =
     moves.map(target => (target, search(now.after(target), site, depth - 1, -win_score, win_score)))
+  spec unsorted = scored
   scored.sort_by(((_, score)) => -score)
+
+  // Each move's score is the most that it's sure of, and the first score is the highest.
+  prove every one in unsorted { is_sure_of(now.after(one.0), site, depth - 1, one.1) }
+  prove every one in unsorted { one.1 <= scored[0].1 and unsorted.has(scored[0]) }
+  prove every i in 0..moves.size { is_as_good(now, site, depth, scored[0].0, unsorted[i].0) }
   scored.map(((target, _)) => target)
 }
 
