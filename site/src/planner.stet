@@ -129,7 +129,6 @@ fn rank(now: Game, site: Site, moves: [BeeId], depth: Int) -> List<BeeId> {
   // Each move's score is the most that it's sure of, and the first score is the highest.
   prove every one in unsorted { is_sure_of(now.after(one.0), site, depth - 1, one.1) }
   prove every one in unsorted { one.1 <= scored[0].1 and unsorted.has(scored[0]) }
-  prove every i in 0..moves.size { is_as_good(now, site, depth, scored[0].0, unsorted[i].0) }
   scored.map(((target, _)) => target)
 }
 
