@@ -46,6 +46,13 @@ pub fn open_saved(cluster: Int, rival: Str, targets: [Int]) -> BrowserTab {
   tab
 }
 
+pub fn start_game(tab: BrowserTab, cluster: Int, rival: Str) {
+  tab.click("New game")
+  tab.click(css("input[value={rival}]"))
+  tab.type(css("#seed"), "{cluster}")
+  tab.click("Start")
+}
+
 // The bees that match the end of a selector, such as ".choice" or " .resting".
 pub fn bees_with(tab: BrowserTab, selector: Str) -> List<Int> {
   List.filled_by(bee_count, id => id).filter(id => tab.count(css("#bee-{id}{selector}")) > 0)
