@@ -1,5 +1,6 @@
-import test_tabs { BrowserTab, open_blank_tab, open_tab }
-import ./playing { bee, id_of, open_after, open_for_two, start_game, text_of }
+import random
+import test_tabs { BrowserTab, open_blank_tab, open_tab, wait }
+import ./playing { bees_with, bee, id_of, open_after, open_for_two, start_game, text_of }
 
 with test_tabs
 
@@ -58,4 +59,61 @@ fn open_with_sole_game(address: Str) -> BrowserTab {
 test "the one game that the page used to keep survives a move in another" {
   open_with_sole_game("/?cluster=2&rival=friend").click(bee(holly))
   expect shown(open_for_two()) == game_a_shown
+}
+
+type Step = move | undo | new_game | reload | follow_link | open_plain
+
+// Moves are the likeliest, so that there are often games to lose.
+const steps: List<Step> = Step.all + [Step.move, :move, :follow_link]
+
+// Two of these share a cluster, and two share a rival.
+const setups: List<(Int, Text)> = [(1, "friend"), (1, "keen"), (11, "friend")]
+
+fn link_to(setup: (Int, Text)) -> Text { "/?cluster={setup.0}&rival={setup.1}" }
+
+fn position(tab: BrowserTab) -> Text { text_of(tab, "#round, #last-move, .tally b") }
+
+test "whatever three tabs do, each game opens as the last one to change it left it" (seed: u8) {
+  set_time_limit(3m)
+  tabs = setups.map(setup => open_tab(link_to(setup)))
+  fresh = position(tabs[0])
+
+  // The model is what each address showed after its last change, and which of them changed last.
+  var left = Map<Text, Text>(), latest: Text? = none, rng = random.new(seed)
+  for _ in 0..40 {
+    tab = tabs[rng.below(tabs.size)]
+    (step, setup) = (steps[rng.below(steps.size)], setups[rng.below(setups.size)])
+    if step == :undo and tab.is_disabled("Undo") { continue }
+    address = match step {
+      :move | :undo | :reload => tab.address()
+      :new_game | :follow_link => link_to(setup)
+      :open_plain => copy latest else continue
+    }
+
+    match step {
+      :move => {
+        choices = bees_with(tab, ".choice")
+        if choices.is_empty() { continue }
+        tab.press_in(bee(choices[rng.below(choices.size)]), "enter")
+      }
+      :undo => tab.click("Undo")
+      :new_game => start_game(tab, setup.0, setup.1)
+      :reload => tab.reload()
+      :follow_link => tab.visit(address)
+      :open_plain => tab.visit("/")
+    }
+
+    wait(5s)
+    if step == :new_game { expect position(tab) == fresh }
+    if step is :move | :undo | :new_game {
+      left[address] = position(tab)
+      latest = address
+    } else {
+      expect position(tab) == (left.get(address) else fresh)
+    }
+
+    expect tab.address() == address
+  }
+
+  for address, last_seen in left { expect position(open_tab(address)) == last_seen }
 }
