@@ -6,6 +6,8 @@ the built site with its animations held still, and each is set to the time that'
 """
 import functools, http.server, json, os, shutil, subprocess, sys, tempfile, threading, time
 
+KEPT = "localStorage['game/1/friend']"
+
 
 class QuietHandler(http.server.SimpleHTTPRequestHandler):
     def log_message(self, *_):
@@ -61,7 +63,7 @@ class Tab:
         """Opens a game between friends on cluster 1, after these moves."""
         self.load()
         saved = json.dumps({"setup": {"seed": 1, "rival": "friend"}, "targets": targets})
-        self.run(f"localStorage.game = {json.dumps(saved)}")
+        self.run(f"{KEPT} = {json.dumps(saved)}")
         self.load()
         self.wait_for("document.querySelector('.ripple')?.getAnimations().length")
 
@@ -81,8 +83,8 @@ def check_click_beside_a_ripple(tab):
     tab.open_game([21, 12])
     tab.set_time(850)
     tab.mouse(["mousePressed", "mouseReleased"], bee=5, y=24)
-    tab.wait_for("JSON.parse(localStorage.game).targets.length == 3")
-    played = tab.run("JSON.parse(localStorage.game).targets[2]")
+    tab.wait_for(f"JSON.parse({KEPT}).targets.length == 3")
+    played = tab.run(f"JSON.parse({KEPT}).targets[2]")
     assert played == 5, f"a click on bee 5 played bee {played}"
 
 
@@ -117,7 +119,7 @@ def main():
     server = http.server.ThreadingHTTPServer(("127.0.0.1", 0), handler)
     threading.Thread(target=server.serve_forever, daemon=True).start()
     with tempfile.TemporaryDirectory(ignore_cleanup_errors=True) as profile:
-        tab = Tab(chromium, profile, f"http://127.0.0.1:{server.server_port}/")
+        tab = Tab(chromium, profile, f"http://127.0.0.1:{server.server_port}/?cluster=1&rival=friend")
         try:
             check_nothing_covers_a_cell(tab)
             check_click_beside_a_ripple(tab)

@@ -125,7 +125,11 @@ test "the rival's sum counts the dancers who will tire" {
   tab = open_against("keen")
 
   // She has bees 27, 32, 33, 38 and 42. In round 4, bee 27 tires, and 32, 38 and 42 recruit 37.
-  tab.store(:local, "game", `{"setup":{"seed":1,"rival":"keen"},"targets":[6,27,33,6,6,38,32]}`)
+  tab.store(
+    :local,
+    "game/1/keen",
+    `{"setup":{"seed":1,"rival":"keen"},"targets":[6,27,33,6,6,38,32]}`,
+  )
   tab.reload()
   expect text_of(tab, "#thoughts .sum") == "5 dancing − 1 to tire + 1 to join = 5"
   expect text_of(tab, "#thoughts q") == "As things stand, I'll still be 13 short in round 4."

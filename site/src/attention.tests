@@ -158,13 +158,13 @@ test "a tap plays just the bee that was chosen since the game last changed" {
   var rng = random.new(1), chosen: Int? = none
   for _ in 0..300 {
     gesture = gestures[rng.below(gestures.size)]
-    (saved, is_own_turn) = (tab.stored(:local, "game"), tab.is_enabled("Hint"))
+    (saved, is_own_turn) = (tab.stored(:local, "game/1/keen"), tab.is_enabled("Hint"))
     match gesture {
       :holly | :daisy => {
         id = id_of(if gesture == :holly { "Holly" } else { "Daisy" })
         should_play = chosen == id and tab.count(css("#bee-{id}.choice")) == 1
         tab.tap(bee(id))
-        expect (tab.stored(:local, "game") != saved) == should_play
+        expect (tab.stored(:local, "game/1/keen") != saved) == should_play
         chosen = if should_play { none } else { id }
       }
       :hint => if is_own_turn {

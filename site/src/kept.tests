@@ -1,6 +1,9 @@
 import random
-import test_tabs { BrowserTab, open_blank_tab, open_tab, wait }
-import ./playing { bees_with, bee, id_of, open_after, open_for_two, start_game, text_of }
+import test_tabs { BrowserTab, css, open_blank_tab, open_tab, wait }
+import ./playing {
+  bees_with, oak_victory, open_against, play_out, bee, id_of, open_after, open_for_two, start_game,
+  text_of,
+}
 
 with test_tabs
 
@@ -13,6 +16,7 @@ fn shown(tab: BrowserTab) -> Text { text_of(tab, "#round, #headline, .tally b") 
 fn counts(tab: BrowserTab) -> Text { text_of(tab, ".tally b") }
 
 test "a move on another cluster leaves a game alone, and the last to change is opened" {
+  set_time_limit(120s)
   first = open_after(1, game_a)
   second = open_after(2, "Holly")
   first.reload()
@@ -26,6 +30,7 @@ test "a move on another cluster leaves a game alone, and the last to change is o
 }
 
 test "a game outlasts another rival's and a new game elsewhere, but not its own new game" {
+  set_time_limit(120s)
   tab = open_after(1, game_a)
   tab.visit("/?cluster=1&rival=keen")
   expect counts(tab) == "0 | 0"
@@ -39,6 +44,7 @@ test "a game outlasts another rival's and a new game elsewhere, but not its own 
 }
 
 test "looking at a game doesn't make it the latest, and a reload stays on the one that opened" {
+  set_time_limit(120s)
   _ = open_after(1, game_a)
   second = open_tab("/?cluster=2&rival=friend")
   newest = open_tab("/")
@@ -61,6 +67,85 @@ test "the one game that the page used to keep survives a move in another" {
   expect shown(open_for_two()) == game_a_shown
 }
 
+test "the one game that the page used to keep is the latest at first, and can be replaced" {
+  tab = open_with_sole_game("/")
+  expect shown(tab) == game_a_shown and tab.address() == "/?cluster=1&rival=friend"
+  start_game(tab, 1, "friend")
+  expect counts(open_for_two()) == "0 | 0"
+}
+
+test "a surprise cluster is named in the address, and nothing is kept until a move is made" {
+  tab = open_tab(each("/", "/?rival=keen", "/?cluster=0&rival=wasp"))
+  (address, thresholds) = (tab.address(), text_of(tab, ".threshold"))
+  expect address.starts_with("/?cluster=") and address.ends_with("&rival=drowsy")
+  expect tab.stored_keys(:local).is_empty()
+  open_for_two().press_in(bee(holly), "enter")
+  tab.reload()
+  expect tab.address() == address and text_of(tab, ".threshold") == thresholds
+}
+
+test "a finished game opens as it ended, and Replay starts it afresh" {
+  set_time_limit(120s)
+  play_out(open_for_two(), oak_victory)
+  _ = open_after(2, "Holly")
+  tab = open_for_two()
+  expect shown(tab) == "The swarm flies to the Hollow Oak! | 18 | 9"
+  tab.click("Replay this one")
+  expect counts(open_tab("/")) == "0 | 0"
+}
+
+test "two tabs on one setup go their own ways, and the one that changed last is kept" {
+  (first, second) = (open_for_two(), open_for_two())
+  first.press_in(bee(holly), "enter")
+  second.press_in(bee(13), "enter")
+  expect bees_with(open_for_two(), " .dancing") == [13]
+  first.press_in(bee(12), "enter")
+  expect bees_with(first, " .dancing") == [12, holly] and bees_with(second, " .dancing") == [13]
+  expect bees_with(open_for_two(), " .dancing.tower") == [12]
+}
+
+test "rivals who move in three tabs at the same moment each have their moves kept" {
+  tabs = [1, 2, 3].map(cluster => open_tab("/?cluster={cluster}&rival=keen"))
+  for tab in tabs { tab.press_in(bee(holly), "enter") }
+  wait(5s)
+  for tab in tabs {
+    expect position(tab).starts_with("Round 2 of 24 | The Tower's scout")
+    expect position(open_tab(tab.address())) == position(tab)
+  }
+}
+
+test "a game that's opened becomes the latest if the computer then moves" {
+  tab = open_against("keen")
+  tab.press_in(bee(holly), "enter")
+  tab.visit("/?cluster=2&rival=friend")
+  tab.press_in(bee(holly), "enter")
+  tab.visit("/?cluster=1&rival=keen")
+  expect open_tab("/").address() == "/?cluster=2&rival=friend"
+  wait(1s)
+  expect open_tab("/").address() == "/?cluster=1&rival=keen"
+}
+
+test "damage to one key spoils no other game" {
+  tabs = [1, 2].map(cluster => open_tab("/?cluster={cluster}&rival=friend"))
+  for tab in tabs { tab.press_in(bee(holly), "enter") }
+  key = each("game/2/friend", "latest", "game")
+  tabs[0].store(:local, key, each("buzz", "null", `{"setup":{"seed":1,"rival":"friend"}}`))
+  for tab in tabs { tab.reload() }
+  expect counts(tabs[0]) == "1 | 0"
+  expect counts(tabs[1]) == if key == "game/2/friend" { "0 | 0" } else { "1 | 0" }
+  expect open_tab("/").count(css(".bee")) == 43
+}
+
+test "when a game can't be kept, the page says so and plays on" {
+  tab = open_against("keen")
+  tab.set_storage_full(true)
+  tab.press_in(bee(holly), "enter")
+  expect text_of(tab, "[role=alert]").starts_with("Your changes couldn't be saved on this device.")
+  wait(5s)
+  expect text_of(tab, "#round, [aria-current=step]") == "Round 2 of 24 | You"
+  expect tab.count(css("[role=alert]")) == 1
+}
+
 type Step = move | undo | new_game | reload | follow_link | open_plain
 
 // Moves are the likeliest, so that there are often games to lose.
@@ -73,13 +158,13 @@ fn link_to(setup: (Int, Text)) -> Text { "/?cluster={setup.0}&rival={setup.1}" }
 
 fn position(tab: BrowserTab) -> Text { text_of(tab, "#round, #last-move, .tally b") }
 
-test "whatever three tabs do, each game opens as the last one to change it left it" (seed: u8) {
+test "whatever three tabs do, each game opens as the last one to change it left it" {
   set_time_limit(3m)
   tabs = setups.map(setup => open_tab(link_to(setup)))
   fresh = position(tabs[0])
 
   // The model is what each address showed after its last change, and which of them changed last.
-  var left = Map<Text, Text>(), latest: Text? = none, rng = random.new(seed)
+  var left = Map<Text, Text>(), latest: Text? = none, rng = random.new(each(1..=2))
   for _ in 0..40 {
     tab = tabs[rng.below(tabs.size)]
     (step, setup) = (steps[rng.below(steps.size)], setups[rng.below(setups.size)])

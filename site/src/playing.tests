@@ -39,7 +39,7 @@ pub fn open_saved(cluster: Int, rival: Str, targets: [Int]) -> BrowserTab {
   moves = targets.map(id => "{id}").join(",")
   tab.store(
     :local,
-    "game",
+    "game/{cluster}/{rival}",
     "\{\"setup\":\{\"seed\":{cluster},\"rival\":\"{rival}\"},\"targets\":[{moves}]}",
   )
   tab.reload()

@@ -85,10 +85,10 @@ test "two tabs play their own games at the same time" with test_tabs {
 test "a damaged save is played as far as it's legal, and a bad address is ignored" with test_tabs {
   tab = open_tab("/?cluster=0&rival=wasp")
   expect text_of(tab, "#thoughts b") == "Drowsy scout:"
-  tab.store(:local, "game", `{"setup":{"seed":1,"rival":"friend"},"targets":[21,0,12]}`)
-  tab.reload()
+  tab.store(:local, "game/1/friend", `{"setup":{"seed":1,"rival":"friend"},"targets":[21,0,12]}`)
+  tab.visit("/?cluster=1&rival=friend")
   expect bees_with(tab, " .dancing") == [21]
-  tab.store(:local, "game", "buzz")
+  tab.store(:local, "game/1/friend", "buzz")
   tab.reload()
   expect tab.count(css(".bee .undecided")) == 43
 }

@@ -1,24 +1,21 @@
 // The game that's on the page.
 import router
-import storage
 import ./cluster { BeeId }
 import ./deal { Seed }
+import ./kept
 import ./planner
-import ./saved { Saved }
 import ./setup { Rival, Setup }
 import ./story { Story }
 
 // Each step is left on show for this long, so that people can follow it.
 const beat = 800ms
 
-// This is only read as the page opens, so each tab goes on with its own game.
-live kept = storage.slot("game", Saved {})
-
 pub var chosen = setup_in_address()
-  else @kept.value.setup
+  else kept.latest()
   else Setup { seed: random_seed(), rival: :drowsy }
 
-pub var history = @kept.value.resume(@chosen)
+// What's kept is only read as the page opens, so each tab goes on with its own game.
+pub var history = kept.open(@chosen)
 
 // One showing of a position. Undo or a new game can bring a position back, but never an occasion.
 pub type Occasion { rewinds: Int, moments: Size }
@@ -41,15 +38,29 @@ fn setup_in_address() -> Setup? {
   Setup { seed: try Seed.of(number), rival }
 }
 
-fn save() { @kept.set(Saved.from(@chosen, @history)) }
+fn show_in_address() {
+  router.replace("?cluster={@chosen.seed}&rival={@chosen.rival.name}")
+}
+
+// Otherwise a reload would follow whichever game another tab had changed since.
+task name_the_opened_game {
+  if setup_in_address() is none { show_in_address() }
+}
+
+fn save() {
+  claim before kept.keep(setup, story) { setup == old @chosen and story == old @history }
+  claim kept.keep called
+
+  kept.keep(@chosen, @history)
+}
 
 pub fn start(take next: Setup) {
   claim save called
 
   @history = Story(deal.new_game(next.seed))
   @rewinds += 1
-  router.replace("?cluster={next.seed}&rival={next.rival.name}")
   @chosen = next
+  show_in_address()
   save()
 }
 

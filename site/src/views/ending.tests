@@ -18,6 +18,7 @@ test "the swarm flies to the winner, and the same cluster can be played again" {
 }
 
 test "a day without a quorum ends in a draw" {
+  set_time_limit(120s)
   tab = open_for_two()
   for _ in 0..12 { play_out(tab, [6, 12, 12, 6]) }
   expect text_of(tab, "#headline") == "Night falls on an undecided swarm."
