@@ -1,6 +1,6 @@
 import test_tabs { css, open_tab, wait }
 import ./fixtures { random_story }
-import ./playing { bee, bees_with, open_against, open_for_two, play_out, text_of }
+import ./playing { bee, bees_with, open_against, open_for_two, open_saved, play_out, text_of }
 import ./setup { Rival }
 
 test "any game comes back as it was saved" (seed: deal.Seed, picks: List<u8>) {
@@ -80,6 +80,11 @@ test "two tabs play their own games at the same time" with test_tabs {
   second.click(bee(13))
   first.click(bee(12))
   expect bees_with(first, " .dancing") == [12, 21] and bees_with(second, " .dancing") == [13]
+}
+
+test "a move to a bee who doesn't exist only loses the game from there on" with test_tabs {
+  tab = open_saved(1, "friend", [21, 12, each(43, -1), 19])
+  expect text_of(tab, "#round, .tally b") == "Round 2 of 24 | 2 | 1"
 }
 
 test "a damaged save is played as far as it's legal, and a bad address is ignored" with test_tabs {
