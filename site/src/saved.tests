@@ -35,6 +35,17 @@ test "a game comes back from any moment, with any response it was owed" (
   expect resumed == history
 }
 
+test "whatever numbers follow a game's legal moves, those moves come back" (
+  picks: [u8; 6],
+  damage: List<Int>,
+) {
+  played = random_story(1, picks)
+  if played.now().moves().any(id => damage.first() == Int(id)) { return }
+  targets = played.moves().map(move => Int(move.target)) + damage
+  text = "\{\"setup\":\{\"seed\":1,\"rival\":\"friend\"},\"targets\":{json.encode(targets)}}"
+  expect json.decode<Saved>(text).resume(Setup { seed: 1, rival: :friend }) == played
+}
+
 test "a reload keeps the game, and what was undone stays undone" with test_tabs {
   tab = open_for_two()
   play_out(tab, [21, 12, 19])
