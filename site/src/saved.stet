@@ -6,7 +6,8 @@ import ./deal
 import ./setup { Setup }
 import ./story { Story }
 
-pub data Saved { setup: Setup? = none, targets: List<BeeId> = [] }
+// A target may be any number, so that a bad one doesn't make the moves before it unreadable.
+pub data Saved { setup: Setup? = none, targets: List<Int> = [] }
 pub Saved is Json
 
 pub fn Saved.from(chosen: Setup, history: Story) -> Saved {
@@ -21,7 +22,8 @@ pub fn Saved.resume(self, chosen: Setup) -> Story {
   var history = Story(deal.new_game(chosen.seed))
   if @setup != chosen { return history }
   for target in @targets {
-    if not history.play(target) { break }
+    id = BeeId.of(target) else break
+    if not history.play(id) { break }
     history.respond()
   }
 
