@@ -146,6 +146,36 @@ test "when a game can't be kept, the page says so and plays on" {
   expect tab.count(css("[role=alert]")) == 1
 }
 
+// Starts a game between friends from the dialog, with the cluster left blank.
+fn start_surprise(tab: BrowserTab) -> Text {
+  tab.click("New game")
+  tab.click("Start")
+  tab.address()
+}
+
+test "a surprise never starts over a kept game, while any cluster is free" {
+  set_time_limit(3m)
+
+  // Only clusters 3 to 5 are free. Game A is on 1, and the game on 2 has been won.
+  tab = open_with_sole_game("/?cluster=2&rival=friend")
+  for seed in 2..=9999 {
+    if 3 <= seed <= 5 { continue }
+    targets: List<Int> = if seed == 2 { [7, 11, 18, 15, 30, 31, 38, 34, 36] } else { [13] }
+    game = Saved { setup: Setup { seed, rival: :friend }, targets }
+    tab.store(:local, "game/{seed}/friend", json.encode(game), is_heard: false)
+  }
+
+  tab.reload()
+  tab.click("Another swarm")
+  started = [tab.address(), start_surprise(tab), start_surprise(tab)]
+  expect started.sorted() == [3, 4, 5].map(cluster => link_to((cluster, "friend")))
+
+  // With none free, a new game still starts.
+  tab.press_in(bee(13), "enter")
+  _ = start_surprise(tab)
+  expect counts(tab) == "0 | 0"
+}
+
 type Step = move | undo | new_game | reload | follow_link | open_plain
 
 // Moves are the likeliest, so that there are often games to lose.
