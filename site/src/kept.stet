@@ -27,6 +27,10 @@ pub fn latest() -> Setup? {
   json.try_decode<Setup>(text)
 }
 
+pub fn has(chosen: Setup) -> Bool {
+  Storage.get(:local, key_of(chosen)) is not none or @sole_game.value.setup == chosen
+}
+
 // The game that's kept for this setup, or else a fresh one.
 pub fn open(chosen: Setup) -> Story {
   found = match Storage.get(:local, key_of(chosen)) {

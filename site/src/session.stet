@@ -12,7 +12,7 @@ const beat = 800ms
 
 pub var chosen = setup_in_address()
   else kept.latest()
-  else Setup { seed: random_seed(), rival: :drowsy }
+  else surprise(:drowsy)
 
 // What's kept is only read as the page opens, so each tab goes on with its own game.
 pub var history = kept.open(@chosen)
@@ -30,7 +30,16 @@ pub live can_undo = @history.last_choice(@chosen.rival) is not none
 // The bees to whom a person may send a scout right now.
 pub live choices: List<BeeId> = if @is_persons_turn { @now.moves() } else { [] }
 
-pub fn random_seed() -> Seed { 1 + Random.below(deal.seed_count) }
+// Starting a cluster replaces its kept game, so this is one that has none, unless they all do.
+pub fn surprise(rival: Rival) -> Setup {
+  first = Random.below(deal.seed_count)
+  for step in 0..deal.seed_count {
+    drawn = Setup { seed: 1 + (first + step) % deal.seed_count, rival }
+    if not kept.has(drawn) { return drawn }
+  }
+
+  Setup { seed: 1 + first, rival }
+}
 
 fn setup_in_address() -> Setup? {
   number = try router.query("cluster")?.to_int()

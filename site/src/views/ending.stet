@@ -1,7 +1,7 @@
 // The final count, and what to play next.
 import ../game { Outcome, last_round }
 import ../session
-import ../setup { Rival, Setup }
+import ../setup { Rival }
 
 table step_up(rival: Rival) -> Rival? {
   :drowsy => :keen
@@ -27,4 +27,4 @@ pub view Ending(outcome: Outcome) {
   </div>
 }
 
-fn start_fresh(rival: Rival) { session.start(Setup { seed: session.random_seed(), rival }) }
+fn start_fresh(rival: Rival) { session.start(session.surprise(rival)) }

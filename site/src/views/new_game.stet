@@ -20,7 +20,7 @@ pub view NewGame(on.close) {
 
   fn start() {
     if @is_wrong { return }
-    session.start(Setup { seed: @seed else session.random_seed(), rival: @rival })
+    session.start(@seed.map(seed => Setup { seed, rival: @rival }) else session.surprise(@rival))
     on.close()
   }
 
