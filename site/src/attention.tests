@@ -1,5 +1,5 @@
 import random
-import test_tabs { BrowserTab, css, wait }
+import test_tabs { BrowserTab, css, open_tab, wait }
 import ./playing { bee, bees_with, id_of, open_against, open_for_two, play_out, text_of }
 
 with test_tabs
@@ -212,4 +212,42 @@ test "whatever was used before, the bee that a key moves the focus to is the one
   }
 
   expect arrivals >= 20
+}
+
+test "H moves the focus to the hinted bee, and Enter then goes to her" {
+  tab = open_for_two()
+  tab.focus(bee(id_of("Holly")))
+  tab.press("h")
+  expect tab.is_focused(bee(id_of("Daisy"))) and text_of(tab, ".tally b") == "0 | 0"
+  expect text_of(tab, "#advice").starts_with("Hint: Dance for Daisy.")
+  tab.press("enter")
+  expect text_of(tab, "#last-move") == "The Oak's scout danced for Daisy."
+}
+
+test "a key that's held on the Hint button moves the focus, and doesn't play" {
+  (tab, key) = (open_tab("/?cluster=4&rival=friend"), each("enter", "space"))
+  tab.focus("Hint")
+  tab.key_down(key)
+  for _ in 0..3 { tab.key_repeat(key) }
+  if key == "enter" { expect tab.is_focused(bee(id_of("Erica"))) }
+  tab.key_up(key)
+  expect tab.is_focused(bee(id_of("Erica"))) and text_of(tab, ".tally b") == "0 | 0"
+  tab.press("enter")
+  expect text_of(tab, "#last-move") == "The Oak's scout danced for Erica."
+}
+
+test "with no hint to give, H leaves the focus where it is" {
+  tab = open_against("keen")
+  tab.press("h")
+  tab.press_in(bee(id_of("Holly")), "enter")
+  tab.press("h")
+  expect text_of(tab, "#headline") == "Your rival is thinking…"
+  wait(5s)
+  expect tab.is_focused(bee(id_of("Holly")))
+}
+
+test "a hint by mouse or finger leaves the focus on the button" {
+  tab = open_for_two()
+  if each(true, false) { tab.click("Hint") } else { tab.tap("Hint") }
+  expect tab.is_focused("Hint") and text_of(tab, "#deed") == "Hint: Dance for Daisy."
 }
