@@ -1,6 +1,8 @@
 import random
 import test_tabs { BrowserTab, css, open_tab, wait }
+import ./cluster { bee_count }
 import ./playing { bee, bees_with, id_of, open_against, open_for_two, play_out, text_of }
+import ./words
 
 with test_tabs
 
@@ -250,4 +252,37 @@ test "a hint by mouse or finger leaves the focus on the button" {
   tab = open_for_two()
   if each(true, false) { tab.click("Hint") } else { tab.tap("Hint") }
   expect tab.is_focused("Hint") and text_of(tab, "#deed") == "Hint: Dance for Daisy."
+}
+
+test "whatever came before, a hint by keyboard plays nobody, and Enter then takes it" {
+  set_time_limit(3m)
+  tab = open_for_two()
+  var rng = random.new(1)
+  for _ in 0..40 {
+    if tab.is_disabled("Hint") { tab.click("Undo") }
+    other = bee(rng.below(bee_count))
+    match rng.below(6) {
+      0 => tab.tap(other)
+      1 => tab.hover(other)
+      2 => tab.focus(other)
+      3 => tab.tap("Hint")
+      4 => tab.press("u")
+      else => for key in ["h", "left"] { tab.press(key) }
+    }
+
+    before = tab.stored(:local, "game/1/friend")
+    key = ["h", "enter", "space"][rng.below(3)]
+    if key != "h" { tab.focus("Hint") }
+    tab.key_down(key)
+    for _ in 0..rng.below(3) { tab.key_repeat(key) }
+    tab.key_up(key)
+    expect tab.stored(:local, "game/1/friend") == before
+    expect text_of(tab, "#advice").starts_with("Hint: ")
+
+    [advised] = bees_with(tab, ".hinted") else panic("there should be one hint")
+    tab.press("enter")
+    expect tab.stored(:local, "game/1/friend") != before
+    expect text_of(tab, "#last-move").contains(" {words.name_of(advised)}")
+    wait(1s)
+  }
 }
