@@ -7,7 +7,7 @@ import ./kept
 import ./saved { Saved }
 import ./session
 import ./story { Story }
-import ./views/bee_button { BeeButton }
+import ./views/bee_button { BeeButton, focus_bee }
 import ./views/board { Board }
 import ./views/chart { Chart }
 import ./views/help { Help }
@@ -46,18 +46,27 @@ fn run(chosen: Action) {
   claim chosen == :undo or identical(session.history, old session.history)
 
   match chosen {
-    :hint => attention.ask_for_hint()
+    :hint => _ = attention.ask_for_hint()
     :undo => session.undo()
     :new_game => @popup = :new_game
     :help => @popup = :help
   }
 }
 
+// The focus follows a hint that a key asked for, so that Enter then takes it.
+fn run_by_key(chosen: Action) {
+  claim if chosen == :hint { attention.ask_for_hint called and run never called }
+  claim after attention.ask_for_hint() returned some(id) { focus_bee(id) called }
+  claim before focus_bee(id) { attention.ask_for_hint returned some(id) }
+
+  if chosen != :hint { run(chosen) } else if attention.ask_for_hint() is some(id) { focus_bee(id) }
+}
+
 view Page() {
   <main
     on.keydown={
       attention.set_touching(false)
-      if @listener.press(event, commands) is some(chosen) { run(chosen) }
+      if @listener.press(event, commands) is some(chosen) { run_by_key(chosen) }
     }
     on.pointerdown={attention.set_touching(event.touch)}
   >
@@ -85,7 +94,11 @@ view Page() {
 
 view Toolbar() {
   <div class="tools">
-    <button disabled={not session.is_persons_turn} on.click={run(:hint)}>
+    // A press by Enter or Space has a click count of 0.
+    <button
+      disabled={not session.is_persons_turn}
+      on.click={if event.click_count == 0 { run_by_key(:hint) } else { run(:hint) }}
+    >
       <Icon name={icons.lightbulb}/>"Hint"
     </button>
     <button disabled={not session.can_undo} on.click={run(:undo)}>

@@ -100,12 +100,16 @@ pub fn press(id: BeeId) {
   session.play(id)
 }
 
-pub fn ask_for_hint() {
+// Returns the hinted bee, if there's a hint to give.
+pub fn ask_for_hint() -> BeeId? {
   claim identical(session.history, old session.history)
+  claim (result is not none) == old session.is_persons_turn
+  claim if result is some(id) { @hint?.target == id }
 
-  if not session.is_persons_turn { return }
-  target = planner.choose(session.now, hint_skill) else return
+  if not session.is_persons_turn { return none }
+  target = try planner.choose(session.now, hint_skill)
   @hint = Hint { position: session.now, occasion: session.occasion, target }
   @tap = none
   @pointed = none
+  target
 }

@@ -254,6 +254,13 @@ test "a hint by mouse or finger leaves the focus on the button" {
   expect tab.is_focused("Hint") and text_of(tab, "#deed") == "Hint: Dance for Daisy."
 }
 
+test "one tap still takes a hint that a key asked for" {
+  tab = open_for_two()
+  tab.press("h")
+  tab.tap(css(".hinted"))
+  expect bees_with(tab, " .dancing") == [id_of("Daisy")]
+}
+
 test "whatever came before, a hint by keyboard plays nobody, and Enter then takes it" {
   set_time_limit(3m)
   tab = open_for_two()

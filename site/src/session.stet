@@ -10,9 +10,7 @@ import ./story { Story }
 // Each step is left on show for this long, so that people can follow it.
 const beat = 800ms
 
-pub var chosen = setup_in_address()
-  else kept.latest()
-  else surprise(:drowsy)
+pub var chosen = setup_in_address() else kept.latest() else surprise(:drowsy)
 
 // What's kept is only read as the page opens, so each tab goes on with its own game.
 pub var history = kept.open(@chosen)

@@ -46,6 +46,8 @@ pub view BeeButton(id: BeeId) {
   </g>
 }
 
+pub fn focus_bee(id: BeeId) { Window.focus("bee-{id}") }
+
 fn press_key(id: BeeId, event: KeyEvent) {
   // The arrows only look around.
   claim event.key == "Enter" or event.key == " " or attention.press never called
@@ -53,10 +55,10 @@ fn press_key(id: BeeId, event: KeyEvent) {
   attention.set_touching(false)
   match event.key {
     "Enter" | " " => if not event.repeat { attention.press(id) }
-    "ArrowLeft" => Window.focus("bee-{layout.beside(id, -1)}")
-    "ArrowRight" => Window.focus("bee-{layout.beside(id, 1)}")
-    "ArrowUp" => Window.focus("bee-{layout.below(id, -1)}")
-    "ArrowDown" => Window.focus("bee-{layout.below(id, 1)}")
+    "ArrowLeft" => focus_bee(layout.beside(id, -1))
+    "ArrowRight" => focus_bee(layout.beside(id, 1))
+    "ArrowUp" => focus_bee(layout.below(id, -1))
+    "ArrowDown" => focus_bee(layout.below(id, 1))
     else => return
   }
 
