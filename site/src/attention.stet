@@ -106,6 +106,12 @@ pub fn ask_for_hint() -> BeeId? {
   claim (result is not none) == old session.is_persons_turn
   claim if result is some(id) { @hint?.target == id }
 
+  // It's the search's best move, looking two moves ahead.
+  claim if result is some(id) { planner.choose returned some(id) }
+  claim before planner.choose(position, skill, _) {
+    position == old session.now and skill.depth == 2 and skill.shortlist == 1
+  }
+
   if not session.is_persons_turn { return none }
   target = try planner.choose(session.now, hint_skill)
   @hint = Hint { position: session.now, occasion: session.occasion, target }

@@ -1,5 +1,5 @@
 import ./deal
-import ./fixtures { chain_game, run_of }
+import ./fixtures { chain_game, random_story, run_of }
 import ./setup { Rival }
 
 test "even a careless scout takes a win" (seed: u8) {
@@ -25,6 +25,20 @@ test "she starts a second cascade that will peak with the first" {
   expect not Forecast(start).is_within_reach(:oak)
   target = choose(start, Skill { depth: 1 }, seed: each(0..5)) else panic("it's her turn")
   expect target == 24 and Forecast(start.after(target)).is_within_reach(:oak)
+}
+
+test "the drowsy scout picks from her six best moves, and not just from the first few" (
+  cluster: deal.Seed,
+  picks: [u8; 3],
+) {
+  now = random_story(cluster, picks).now()
+  (site, skill) = (now.mover() else return, Rival.drowsy.skill else panic("she's a computer"))
+  scores = now.moves().map(target => appraise(now.after(target), site)).sorted().reversed()
+  picked = Set.of(List.filled_by(120, seed => choose(now, skill, seed: seed)).filter_map(it => it))
+  expect picked.size >= min(6, scores.size)
+  for target in picked {
+    expect appraise(now.after(target), site) >= scores[min(6, scores.size) - 1]
+  }
 }
 
 fn plain_minimax(take position: Game, site: Site, depth: Int) -> Int {

@@ -14,6 +14,11 @@ pub table Rival | title: Str      | skill: Skill? {
 
 pub Rival is Json
 
+// The search's claims hold for any skill, so these tie each rival to what README.md says of her.
+claim Rival.drowsy.skill is some(skill) and skill.depth == 1 and skill.shortlist == 6
+claim Rival.keen.skill is some(skill) and skill.depth == 1 and skill.shortlist == 1
+claim Rival.cunning.skill is some(skill) and skill.depth == 3 and skill.shortlist == 1
+
 pub fn Rival.is_computer(self) -> Bool { @skill is not none }
 
 pub fn Rival.awaits_person(self, now: Game) -> Bool {
