@@ -1,6 +1,6 @@
 main {
   display: grid;
-  grid-template: auto minmax(0, 1fr) / minmax(0, 1fr) 25rem;
+  grid-template: auto minmax(0, 1fr) auto / minmax(0, 1fr) 25rem;
   gap: 0.75rem 1rem;
   height: 100dvh;
   min-height: 40rem;
@@ -12,7 +12,7 @@ main {
 header { display: flex; flex-wrap: wrap; align-items: center; gap: 0.5rem }
 h1 { margin: 0 auto 0 0; font-size: 1.7rem }
 .scene { overflow: hidden; border-radius: 18px }
-aside { grid-area: 1 / 2 / 3; display: flex; flex-direction: column; gap: 0.6rem; overflow-y: auto }
+aside { grid-area: 1 / 2 / 4; display: flex; flex-direction: column; gap: 0.6rem; overflow-y: auto }
 
 section {
   display: grid;
@@ -37,7 +37,8 @@ section {
 @media (max-width: 56rem), (orientation: portrait) {
   main { grid-template: none / minmax(0, 1fr); gap: 0.5rem; height: auto; min-height: 0; padding: 0.5rem }
   header { justify-content: center }
-  aside { grid-area: auto }
+  aside { grid-area: auto; gap: 0.4rem }
+  section { gap: 0.25rem; padding-block: 0.5rem }
   h1 { margin: 0 auto; font-size: 1.35rem }
   .tools { flex: 1 1 20rem; gap: 0.25rem }
   .tools button { flex: auto; gap: 0.25rem; padding-inline: 0.4rem; font-size: 0.8rem }

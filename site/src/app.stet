@@ -11,6 +11,7 @@ import ./views/bee_button { BeeButton, focus_bee }
 import ./views/board { Board }
 import ./views/chart { Chart }
 import ./views/help { Help }
+import ./views/moments { Moments }
 import ./views/new_game { NewGame }
 import ./views/tally { Tally }
 import ./views/thoughts { Thoughts }
@@ -29,12 +30,16 @@ claim never uses Storage.set except [kept.keep]
 claim never uses kept.keep except [session.save]
 claim never uses session.save except [session.start, session.play, session.undo, session.move_rival]
 
-type Action = hint | undo | new_game | help
+type Action = hint | undo | first | back | forward | last | new_game | help
 type Popup = new_game | help
 
 const commands: List<Command<Action>> = [
   Command { id: Action.hint, label: "Hint", keys: "h" },
   Command { id: Action.undo, label: "Undo", keys: "u" },
+  Command { id: Action.first, label: "First moment", keys: "home" },
+  Command { id: Action.back, label: "Back a moment", keys: "," },
+  Command { id: Action.forward, label: "Forward a moment", keys: "." },
+  Command { id: Action.last, label: "Last moment", keys: "end" },
   Command { id: Action.new_game, label: "New game", keys: "n" },
   Command { id: Action.help, label: "How to play", keys: "?" },
 ]
@@ -48,6 +53,10 @@ fn run(chosen: Action) {
   match chosen {
     :hint => _ = attention.ask_for_hint()
     :undo => session.undo()
+    :first => session.show(0)
+    :back => session.show(session.moment - 1)
+    :forward => session.show(session.moment + 1)
+    :last => session.show(session.last_moment)
     :new_game => @popup = :new_game
     :help => @popup = :help
   }
@@ -75,6 +84,7 @@ view Page() {
       <Toolbar/>
     </header>
     <div class="scene"><Board/></div>
+    <Moments/>
     <aside>
       <section aria-label="The turn"><Turn/></section>
       <section aria-label="Head counts">

@@ -65,3 +65,17 @@ pub const oak_victory = [0, 5, 12, 15, 17, 10, 8, 26, 37, 23]
 
 // Three rounds on cluster 101, after which the Tower has 6 dancers, and then 5, 4, 2, 1 and 1.
 pub const tower_decline = "Acacia Lilac Laurel Erica Bryony Sorrel"
+
+// The moment that's on show, and the Oak's and the Tower's head counts.
+pub fn moment_of(tab: BrowserTab) -> Text { text_of(tab, "#moment, .tally b") }
+
+// Steps to a moment, counting from 1 as the page does.
+pub fn go_to(tab: BrowserTab, moment: Int) {
+  tab.press("home")
+  for _ in 1..moment { tab.press(".") }
+}
+
+// Everything that the browser keeps for the page.
+pub fn all_kept(tab: BrowserTab) -> List<(Text, Text?)> {
+  tab.stored_keys(:local).sorted().map(key => (key, tab.stored(:local, key)))
+}

@@ -15,17 +15,30 @@ pub var chosen = setup_in_address() else kept.latest() else surprise(:drowsy)
 // What's kept is only read as the page opens, so each tab goes on with its own game.
 pub var history = kept.open(@chosen)
 
-// One showing of a position. Undo or a new game can bring a position back, but never an occasion.
+// The earlier moment that's on show, counting from 0. It's none at the game's last moment.
+var looking_back: Size? = none
+
+// One showing of a position. Undo, looking back or a new game can bring a position back, but never
+// an occasion.
 pub type Occasion { rewinds: Int, moments: Size }
 
 var rewinds = 0
 
 pub live occasion = Occasion { rewinds: @rewinds, moments: @history.moments.size }
-pub live now = @history.now()
-pub live is_persons_turn = @chosen.rival.awaits_person(@now)
-pub live can_undo = @history.last_choice(@chosen.rival) is not none
 
-// The bees to whom a person may send a scout right now.
+// The game as far as the moment that's on show. The page draws this, and not the whole history.
+pub live shown = if @looking_back is some(earlier) { @history.up_to(earlier) } else { @history }
+pub live now = @shown.now()
+pub live moment = @shown.moments.size - 1
+pub live last_moment = @history.moments.size - 1
+
+// Otherwise the game is only being looked at, and waits.
+pub live is_playing = @looking_back is none
+
+pub live is_persons_turn = @chosen.rival.awaits_person(@now)
+pub live can_undo = @is_playing and @history.last_choice(@chosen.rival) is not none
+
+// The bees to whom a person could send a scout, at the moment that's on show.
 pub live choices: List<BeeId> = if @is_persons_turn { @now.moves() } else { [] }
 
 // Starting a cluster replaces its kept game, so this is one that has none, unless they all do.
@@ -65,10 +78,21 @@ pub fn start(take next: Setup) {
   claim save called
 
   @history = Story(deal.new_game(next.seed))
+  @looking_back = none
   @rewinds += 1
   @chosen = next
   show_in_address()
   save()
+}
+
+// Shows one of the game's moments, if it has that one.
+pub fn show(wanted: Int) {
+  claim identical(@history, old @history) and @chosen == old @chosen and save never called
+  claim if 0 <= wanted < @history.moments.size { @now == @history.moments[wanted] }
+
+  if wanted == @moment or not (0 <= wanted <= @last_moment) { return }
+  @looking_back = if wanted == @last_moment { none } else { wanted }
+  @rewinds += 1
 }
 
 pub fn play(target: BeeId) {
@@ -76,10 +100,10 @@ pub fn play(target: BeeId) {
 
   // A person only moves her own scout, once, and to the bee that she chose.
   claim before Story.play(story, played) { rival.awaits_person(story.now()) and played == target }
-  claim Story.play.calls.size == Int(rival.awaits_person(old @history.now()))
+  claim Story.play.calls.size == Int(old @is_playing and rival.awaits_person(old @history.now()))
   claim after Story.play(_, _) returned true { save called }
 
-  if @is_persons_turn and @history.play(target) { save() }
+  if @is_playing and @is_persons_turn and @history.play(target) { save() }
 }
 
 pub fn undo() {
@@ -93,7 +117,7 @@ pub fn undo() {
 }
 
 task take_other_turns {
-  run while not @is_persons_turn and not @now.is_over()
+  run while @is_playing and not @is_persons_turn and not @now.is_over()
   restart on @now
 
   await sleep(beat)

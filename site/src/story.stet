@@ -33,6 +33,16 @@ pub fn Story.now(self) -> Game {
   @moments[@moments.size - 1]
 }
 
+// The game as it stood at one of its moments, counting from 0.
+pub fn Story.up_to(self, moment: Size) -> Story {
+  require moment < @moments.size
+  claim result.moments == @moments[..moment + 1]
+
+  var earlier = self
+  earlier.moments.truncate(moment + 1)
+  earlier
+}
+
 pub fn Story.play(edit self, target: BeeId) -> Bool {
   claim result == (old self).now().is_legal(target)
   claim if not result { identical(self, old self) }

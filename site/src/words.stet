@@ -5,7 +5,7 @@ import ./cluster { BeeId, bee_count }
 import ./forecast { Forecast, Reckoning, Trend }
 import ./game { Game, Outcome }
 import ./remark
-import ./story { Move }
+import ./story { Move, Story }
 
 const names: List<Text> = [
   "Acacia", "Aster", "Azalea", "Basil", "Betony", "Borage", "Bramble", "Bryony", "Camellia",
@@ -36,6 +36,12 @@ pub fn deed(now: Game, site: Site, id: BeeId) -> Text {
 
 pub fn about_move(move: Move) -> Text {
   "The {move.site.nickname}'s scout {if move.is_stop { "silenced" } else { "danced for" }} {names[move.target]}."
+}
+
+// What led to a story's latest moment.
+pub fn about_moment(told: Story) -> Text {
+  move = told.moves().last() else return "The game began."
+  if told.now().phase == :lead { "The swarm responded." } else { about_move(move) }
 }
 
 pub fn about_bee(now: Game, id: BeeId) -> Text {

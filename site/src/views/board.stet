@@ -70,7 +70,7 @@ view Link(a: BeeId, b: BeeId) {
 
 view WalkingScout(site: Site) {
   live perch = place_of(session.now.scout(site))
-  live moves = session.history.moves().filter(move => move.site == site)
+  live moves = session.shown.moves().filter(move => move.site == site)
 
   <g
     id="scout-{site.name}"

@@ -25,7 +25,7 @@ fn level(site: Site, count: Int, most: Int) -> F64 {
 }
 
 pub view Chart() {
-  live all = cascades.follow(session.history.moments + attention.outlook.steps)
+  live all = cascades.follow(session.shown.moments + attention.outlook.steps)
   live shown: List<Census> = if session.now.is_over() {
     @all
   } else {

@@ -8,8 +8,9 @@ import ./ending { Ending }
 
 fn headline(now: Game) -> Text {
   if now.outcome() is some(outcome) { return words.verdict(outcome) }
+  if now.mover() is none and not session.is_playing { return "The swarm to respond" }
   site = now.mover() else return "The swarm responds…"
-  if not session.chosen.rival.is_computer() { return "{site.title} to move" }
+  if not session.chosen.rival.is_computer() or not session.is_playing { return "{site.title} to move" }
   if site == :oak { "Your move, for the {site.title}" } else { "Your rival is thinking…" }
 }
 
@@ -27,7 +28,7 @@ pub view Turn() {
     </div>
   }
   <p id="last-move" class="sr-only" role="status">
-    {session.history.moves().last().map(words.about_move) else ""}
+    {session.shown.moves().last().map(words.about_move) else ""}
   </p>
   <p id="headline" role="status">{headline(session.now)}</p>
   if session.now.outcome() is some(outcome) {
@@ -45,17 +46,24 @@ view Advice() {
     </b>
     " "
     <span id="outlook">{words.consequence(attention.outlook)}</span>
-    if attention.is_touching and attention.awaiting_tap == id { <b>" Tap her to go."</b> }
+    if session.is_playing and attention.is_touching and attention.awaiting_tap == id { <b>" Tap her to go."</b> }
   } else if attention.subject is some(id) {
     {words.about_bee(session.now, id)}
     if session.is_persons_turn { " Your scout can't get to her this turn." }
-  } else if session.history.moves().last() is some(move) {
+  } else if not session.is_playing {
+    "You're looking back, so nobody moves."
+    <Invitation/>
+  } else if session.shown.moves().last() is some(move) {
     {words.about_move(move)}
-    if session.is_persons_turn {
-      " {words.pointing(attention.is_touching)} a lit bee to see what would follow."
-    }
+    <Invitation/>
   } else {
     "Send your scout to a lit bee to start a dance, or to silence a rival. Each bee's number is how many dancing neighbors recruit her. First to {quorum} dancers wins."
+  }
+}
+
+view Invitation() {
+  if session.is_persons_turn {
+    " {words.pointing(attention.is_touching)} a lit bee to see what would follow."
   }
 }
 

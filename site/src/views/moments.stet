@@ -1,0 +1,31 @@
+// The buttons that step through a game, and the words for the moment that's on show.
+import icons { Icon }
+import ../session
+import ../words
+
+pub view Moments() {
+  live is_first = session.moment == 0
+  live is_last = session.moment == session.last_moment
+
+  <div class="moments" role="group" aria-label="The game's moments">
+    <div class="steps">
+      <button disabled={@is_first} on.click={session.show(0)}>
+        <Icon name={icons.chevron_first}/>"First"
+      </button>
+      <button disabled={@is_first} on.click={session.show(session.moment - 1)}>
+        <Icon name={icons.chevron_left}/>"Back"
+      </button>
+      <button disabled={@is_last} on.click={session.show(session.moment + 1)}>
+        <Icon name={icons.chevron_right}/>"Forward"
+      </button>
+      <button disabled={@is_last} on.click={session.show(session.last_moment)}>
+        <Icon name={icons.chevron_last}/>"Last"
+      </button>
+    </div>
+    <p>
+      <b id="moment" role="status">"Moment {session.moment + 1} of {session.last_moment + 1}"</b>
+      " "
+      <span id="cause">{words.about_moment(session.shown)}</span>
+    </p>
+  </div>
+}
