@@ -24,11 +24,12 @@ claim never uses attention.press except [BeeButton]
 claim never uses Story.play except [session.play, session.move_rival, Saved.resume]
 claim never uses Story.take_back except [session.undo]
 claim never uses Story.new except [session.start, Saved.resume]
+claim never uses session.take_up except [session.start, session.play_on]
 
 // Nothing is written to the browser but the game on the page, and only when it changes.
 claim never uses Storage.set except [kept.keep]
 claim never uses kept.keep except [session.save]
-claim never uses session.save except [session.start, session.play, session.undo, session.move_rival]
+claim never uses session.save except [session.take_up, session.play, session.undo, session.move_rival]
 
 type Action = hint | undo | first | back | forward | last | new_game | help
 type Popup = new_game | help

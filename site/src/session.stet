@@ -37,6 +37,7 @@ pub live is_playing = @looking_back is none
 
 pub live is_persons_turn = @chosen.rival.awaits_person(@now)
 pub live can_undo = @is_playing and @history.last_choice(@chosen.rival) is not none
+pub live can_play_on = not @is_playing and @is_persons_turn
 
 // The bees to whom a person could send a scout, at the moment that's on show.
 pub live choices: List<BeeId> = if @is_persons_turn { @now.moves() } else { [] }
@@ -74,15 +75,31 @@ fn save() {
   kept.keep(@chosen, @history)
 }
 
-pub fn start(take next: Setup) {
+// Makes this the game that's being played, and keeps it.
+fn take_up(take next: Setup, take story: Story) {
   claim save called
+  claim @chosen == next and @history == story and @is_playing
 
-  @history = Story(deal.new_game(next.seed))
+  @history = story
   @looking_back = none
   @rewinds += 1
   @chosen = next
   show_in_address()
   save()
+}
+
+pub fn start(take next: Setup) {
+  claim save called
+
+  take_up(next, Story(deal.new_game(next.seed)))
+}
+
+// Drops the moves after the moment that's on show, and resumes there.
+pub fn play_on() {
+  claim (take_up called) == old @can_play_on
+  claim before take_up(next, story) { next == old @chosen and story == old @shown }
+
+  if @can_play_on { take_up(@chosen, @shown) }
 }
 
 // Shows one of the game's moments, if it has that one.

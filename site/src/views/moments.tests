@@ -147,3 +147,35 @@ test "whatever is pressed while looking back, the game and what's kept stay as t
   tab.press("end")
   expect moment_of(tab) == end
 }
+
+test "playing on drops the later moves, and the game goes on from there and is kept" {
+  tab = open_saved(1, "friend", oak_victory)
+  go_to(tab, 8)
+  tab.click("Play on from here")
+  expect moment_of(tab) == "Moment 8 of 8 | 5 | 4" and not tab.is_visible("Play on from here")
+  expect moment_of(open_for_two()) == "Moment 8 of 8 | 5 | 4"
+  play_out(tab, [id_of("Hazel")])
+  tab.reload()
+  expect moment_of(tab) == "Moment 10 of 10 | 7 | 7" and text_of(tab, "#round") == "Round 4 of 24"
+}
+
+test "playing on is offered at just the earlier moments when a person had the move" {
+  rival = each("friend", "keen")
+  tab = open_saved(1, rival, oak_victory[..7])
+  var offered = List<Int>()
+  for moment in reverse 1..=11 {
+    if tab.is_visible("Play on from here") { offered.insert(0, moment) }
+    tab.press(",")
+  }
+
+  expect offered == if rival == "friend" { [1, 2, 4, 5, 7, 8, 10] } else { [1, 5, 7] }
+}
+
+test "a tap while looking back isn't the first tap of the game that's resumed" {
+  tab = open_saved(1, "friend", oak_victory)
+  tab.tap("First")
+  tab.tap(bee(21))
+  tab.tap("Play on from here")
+  tab.tap(bee(21))
+  expect moment_of(tab) == "Moment 1 of 1 | 0 | 0" and tab.is_visible("Tap her to go.")
+}

@@ -35,6 +35,11 @@ pub view Turn() {
     <Ending outcome={outcome}/>
   } else {
     <p id="advice"><Advice/></p>
+    if session.can_play_on {
+      <div class="row">
+        <button class="primary" on.click={session.play_on()}>"Play on from here"</button>
+      </div>
+    }
   }
 }
 
