@@ -9,6 +9,7 @@
   --panel: light-dark(#fffdf7, #241c16);
   --comb: #33231a;
   --cream: #fff7e2;
+  --marked: #f7a8ff;
 }
 
 body { background: var(--paper) }

@@ -4,6 +4,7 @@ import ./cascades { Census }
 import ./cluster { BeeId, bee_count }
 import ./forecast { Forecast, Reckoning, Trend }
 import ./game { Game, Outcome }
+import ./last_chance { Chance }
 import ./remark
 import ./story { Move, Story }
 
@@ -71,6 +72,20 @@ pub fn verdict(outcome: Outcome) -> Text {
   match outcome {
     :chosen(site) => "The swarm flies to the {site.title}!"
     :nightfall => "Night falls on an undecided swarm."
+  }
+}
+
+pub fn about_chance(loser: Site, chance: Chance) -> Text {
+  "The {loser.nickname}'s last chance was in round {chance.round}: {chance.holding.size} of {chance.moves} moves held out."
+}
+
+pub fn about_holding(holding: [BeeId]) -> Text {
+  last = holding.last() else panic("some move holds out at a last chance")
+  others = holding[..holding.size - 1].map(name_of).join(", ")
+  if others.is_empty() {
+    "Only {names[last]} held out."
+  } else {
+    "{others} and {names[last]} held out."
   }
 }
 

@@ -4,6 +4,7 @@
 .choice { cursor: pointer }
 .subject .cell { fill: #fff3d614 }
 .choice .cell { fill: color-mix(in srgb, var(--site) 10%, #ffffff1c); stroke: color-mix(in srgb, var(--site) 40%, #ffffff90) }
+.marked .cell { fill: color-mix(in srgb, var(--marked) 30%, transparent); stroke: var(--marked); stroke-width: 5 }
 .choice.subject .cell { fill: #fff3d640; stroke: #fff; stroke-width: 3 }
 .hinted .cell { fill: #9dffb040; stroke: #9dffb0; stroke-width: 5; animation: pulse 0.7s 6 alternate }
 .bee:focus-visible .cell { stroke: #fff; stroke-width: 5 }

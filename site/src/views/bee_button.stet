@@ -1,6 +1,7 @@
 // One bee on the board, for the mouse, a finger or the keyboard.
 import ../attention
 import ../cluster { BeeId }
+import ../hindsight
 import ../layout
 import ../session
 import ../words
@@ -9,6 +10,7 @@ import ./geometry { place_of }
 
 pub view BeeButton(id: BeeId) {
   live is_choice = session.choices.has(id)
+  live is_marked = hindsight.marked.has(id)
   live about = words.about_bee(session.now, id)
   live label = match session.now.mover() {
     some(site) if @is_choice => "{words.deed(session.now, site, id)}. {@about}"
@@ -19,13 +21,14 @@ pub view BeeButton(id: BeeId) {
     id="bee-{id}"
     class="bee"
     class.choice={@is_choice}
+    class.marked={@is_marked}
     class.hinted={attention.hinted == id}
     class.subject={attention.subject == id}
     style.translate="{place_of(id).x}px {place_of(id).y}px"
     style.--beat="{-(id * 370 % 1600)}ms"
     role="button"
     tabindex={if @is_choice { 0 } else { -1 }}
-    aria-label={@label}
+    aria-label={if @is_marked { "{@label} This move held out." } else { @label }}
     aria-disabled={not @is_choice}
     on.pointerenter={
       attention.set_touching(event.touch)

@@ -24,6 +24,7 @@ test "a day without a quorum ends in a draw" {
   expect text_of(tab, "#headline") == "Night falls on an undecided swarm."
   expect tab.count(css(".column")) == 24 and tab.count(css(".choice, #flight")) == 0
   expect text_of(tab, "#peak") == "Neither site's cascades carried the day."
+  expect tab.count(css("#last-chance")) == 0
   tab.click("Another swarm")
   expect text_of(tab, "#headline") == "Hollow Oak to move"
 }

@@ -2,6 +2,7 @@
 import ../attention
 import ../bee { Site }
 import ../game { Game, Phase, last_round, quorum }
+import ../hindsight
 import ../session
 import ../words
 import ./ending { Ending }
@@ -34,6 +35,9 @@ pub view Turn() {
   if session.now.outcome() is some(outcome) {
     <Ending outcome={outcome}/>
   } else {
+    if hindsight.chance_shown is some(chance) {
+      <p id="holding" role="status"><b>"The last chance."</b>" {words.about_holding(chance.holding)}"</p>
+    }
     <p id="advice"><Advice/></p>
     if session.can_play_on {
       <div class="row">
