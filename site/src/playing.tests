@@ -79,3 +79,11 @@ pub fn go_to(tab: BrowserTab, moment: Int) {
 pub fn all_kept(tab: BrowserTab) -> List<(Text, Text?)> {
   tab.stored_keys(:local).sorted().map(key => (key, tab.stored(:local, key)))
 }
+
+// The moves of `oak_victory` as a link has them, and the first seven of those.
+pub const game_a_moves = "Acacia-Borage-Dahlia-Fennel-Freesia-Clover-Camellia"
+pub const game_b_moves = "{game_a_moves}-Laurel-Sage-Ivy"
+
+pub fn open_shared(cluster: Int, rival: Str, moves: Str) -> BrowserTab {
+  open_tab("/?cluster={cluster}&rival={rival}&moves={moves}")
+}

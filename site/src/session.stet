@@ -3,6 +3,7 @@ import router
 import ./cluster { BeeId }
 import ./deal { Seed }
 import ./kept
+import ./link { Reading }
 import ./planner
 import ./setup { Rival, Setup }
 import ./story { Story }
@@ -12,8 +13,11 @@ const beat = 800ms
 
 pub var chosen = setup_in_address() else kept.latest() else surprise(:drowsy)
 
+// The game that came in the address, until it's made the player's own or another is started.
+pub var shared = shared_in_address()
+
 // What's kept is only read as the page opens, so each tab goes on with its own game.
-pub var history = kept.open(@chosen)
+pub var history = @shared?.story else kept.open(@chosen)
 
 // The earlier moment that's on show, counting from 0. It's none at the game's last moment.
 var looking_back: Size? = none
@@ -33,7 +37,7 @@ pub live moment = @shown.moments.size - 1
 pub live last_moment = @history.moments.size - 1
 
 // Otherwise the game is only being looked at, and waits.
-pub live is_playing = @looking_back is none
+pub live is_playing = @looking_back is none and @shared is none
 
 pub live is_persons_turn = @chosen.rival.awaits_person(@now)
 pub live can_undo = @is_playing and @history.last_choice(@chosen.rival) is not none
@@ -59,6 +63,8 @@ fn setup_in_address() -> Setup? {
   Setup { seed: try Seed.of(number), rival }
 }
 
+fn shared_in_address() -> Reading? { link.read(try setup_in_address(), try router.query("moves")) }
+
 fn show_in_address() {
   router.replace("?cluster={@chosen.seed}&rival={@chosen.rival.name}")
 }
@@ -81,6 +87,7 @@ fn take_up(take next: Setup, take story: Story) {
   claim @chosen == next and @history == story and @is_playing
 
   @history = story
+  @shared = none
   @looking_back = none
   @rewinds += 1
   @chosen = next

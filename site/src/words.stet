@@ -20,6 +20,8 @@ expect Set.of(names).size == bee_count
 
 pub fn name_of(id: BeeId) -> Text { names[id] }
 
+pub fn bee_named(name: Str) -> BeeId? { BeeId.of(try names.find_where(one => one == name)) }
+
 // How a player picks out a bee to preview.
 pub fn pointing(is_finger: Bool) -> Text {
   if is_finger { "Tap" } else { "Point at" }

@@ -5,7 +5,9 @@ li + li::before { content: "›"; position: absolute; left: -0.7rem; color: var(
 li[aria-current="step"] { border-color: transparent; background: var(--site, #d9c7a6); color: #21150e }
 #headline { margin: 0; font: 700 1.3rem/1.25 var(--font-heading) }
 
-#holding { margin: 0; padding: 0.25rem 0.6rem; border-radius: 8px; background: var(--marked); color: #21150e; font-size: 0.9rem; line-height: 1.4 }
+#shared, #holding { margin: 0; padding: 0.25rem 0.6rem; border-radius: 8px; font-size: 0.9rem; line-height: 1.4 }
+#shared { background: var(--paper) }
+#holding { background: var(--marked); color: #21150e }
 
 /* This has room for its longest text, so that nothing jumps as the pointer moves. */
 #advice { min-height: 3lh; margin: 0; font-size: 0.9rem; line-height: 1.4 }

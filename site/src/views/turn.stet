@@ -18,6 +18,12 @@ fn headline(now: Game) -> Text {
 pub view Turn() {
   live leader = session.now.leader()
 
+  if session.shared is some(reading) {
+    <p id="shared">
+      <b>"This is a shared game."</b>
+      if not reading.is_whole { " The rest of its moves couldn't be read." }
+    </p>
+  }
   if not session.now.is_over() {
     <div class="round">
       <span id="round">"Round {session.now.round} of {last_round}"</span>
@@ -60,7 +66,7 @@ view Advice() {
     {words.about_bee(session.now, id)}
     if session.is_persons_turn { " Your scout can't get to her this turn." }
   } else if not session.is_playing {
-    "You're looking back, so nobody moves."
+    "You're looking {if session.shared is none { "back" } else { "through it" }}, so nobody moves."
     <Invitation/>
   } else if session.shown.moves().last() is some(move) {
     {words.about_move(move)}
