@@ -1,5 +1,6 @@
 // The page's frame, and the commands in its toolbar.
 import icons { Icon }
+import widgets/dialog
 import widgets/shortcuts { Command }
 import ./attention
 import ./bee { Site }
@@ -24,7 +25,8 @@ claim never uses attention.press except [BeeButton]
 claim never uses Story.play except [session.play, session.move_rival, Saved.resume]
 claim never uses Story.take_back except [session.undo]
 claim never uses Story.new except [session.start, Saved.resume]
-claim never uses session.take_up except [session.start, session.play_on]
+claim never uses session.take_up except [session.start, session.make_own]
+claim never uses session.make_own except [session.play_on, session.replay]
 
 // Nothing is written to the browser but the game on the page, and only when it changes.
 claim never uses Storage.set except [kept.keep]
@@ -100,6 +102,7 @@ view Page() {
     if @popup is some(:help) {
       <Help on.close={@popup = none}><shortcuts.Sheet commands={commands}/></Help>
     }
+    <dialog.ConfirmDialog/>
   </main>
 }
 

@@ -68,6 +68,7 @@ test "the game can be stepped through while the answer is on its way" {
 }
 
 test "an answer, whether it has come or not, is never shown for another game" {
+  set_time_limit(120s)
   tab = open_saved(1, "friend", oak_victory)
   wait(each(0s, 1s))
   tab.click("Undo")

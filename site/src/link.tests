@@ -4,8 +4,8 @@ import ./cluster { bee_count }
 import ./deal { Seed }
 import ./fixtures { random_story }
 import ./playing {
-  all_kept, bee, bees_with, game_a_moves, game_b_moves, id_of, moment_of, oak_victory, open_for_two,
-  open_saved, open_shared, start_game, text_of,
+  all_kept, bee, bees_with, game_a_moves, game_b_moves, go_to, id_of, moment_of, oak_victory,
+  open_after, open_for_two, open_saved, open_shared, start_game, text_of,
 }
 import ./setup { Rival }
 
@@ -119,4 +119,65 @@ test "whatever is pressed in a shared game, it and what's kept stay as they were
 
     expect all_kept(tab) == before and text_of(tab, "#moment").ends_with(" of 13")
   }
+}
+
+const question = "Replace your own game?"
+
+test "a shared game asks before it takes the place of a kept move" with test_tabs {
+  set_time_limit(120s)
+  first = open_after(1, game_a_moves.replace("-", " "))
+  (second, before) = (open_shared(1, "friend", game_b_moves), all_kept(first))
+  go_to(second, 8)
+  second.click("Play on from here")
+  expect second.is_visible(question)
+  second.click("Keep my game")
+  expect all_kept(first) == before and moment_of(second) == "Moment 8 of 16 | 5 | 4"
+  second.click("Last")
+  second.click("Replay this one")
+  expect second.is_visible(question)
+  second.press("escape")
+  expect all_kept(first) == before and second.address().ends_with(game_b_moves)
+
+  go_to(second, 13)
+  expect moment_of(second) == "Moment 13 of 16 | 13 | 9"
+  second.click("Play on from here")
+  expect not second.is_visible(question) and second.count(css("#shared")) == 0
+  expect second.address() == "/?cluster=1&rival=friend"
+  first.reload()
+  expect moment_of(first) == "Moment 13 of 13 | 13 | 9"
+}
+
+test "it asks exactly when a kept move would be lost, and a yes replaces the game" with test_tabs {
+  set_time_limit(3m)
+  (own, should_ask) = each(
+    ("", false),
+    ("Acacia Borage", false),
+    ("Acacia Borage Dahlia", false),
+    ("Acacia Borage Dahlia Fennel", true),
+    ("Acacia Borage Borage", true),
+    ("Holly", true),
+  )
+
+  // The player's own game is played after the link was opened.
+  tab = open_shared(1, "friend", "Acacia-Borage-Dahlia")
+  _ = open_after(1, own)
+  tab.click("Play on from here")
+  expect tab.is_visible(question) == should_ask
+  if should_ask { tab.click("Replace it") }
+  tab.click(bee(id_of("Fennel")))
+  tab.reload()
+  expect tab.address() == "/?cluster=1&rival=friend" and tab.count(css("#shared")) == 0
+  expect text_of(tab, "#moment, #last-move") == "Moment 7 of 7 | The Oak's scout danced for Fennel."
+}
+
+test "a shared game that's replayed starts afresh, and spares other rivals' games" with test_tabs {
+  rival = each("friend", "keen")
+  _ = open_saved(1, "friend", [21])
+  tab = open_shared(1, rival, game_b_moves)
+  tab.click("Replay this one")
+  if rival == "friend" { tab.click("Replace it") }
+  expect tab.address() == "/?cluster=1&rival={rival}" and tab.count(css("#shared")) == 0
+  expect moment_of(open_tab("/")) == "Moment 1 of 1 | 0 | 0"
+  expect moment_of(open_for_two())
+    == if rival == "friend" { "Moment 1 of 1 | 0 | 0" } else { "Moment 2 of 2 | 1 | 0" }
 }

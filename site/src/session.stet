@@ -1,5 +1,6 @@
 // The game that's on the page.
 import router
+import widgets/dialog
 import ./cluster { BeeId }
 import ./deal { Seed }
 import ./kept
@@ -16,7 +17,7 @@ pub var chosen = setup_in_address() else kept.latest() else surprise(:drowsy)
 // The game that came in the address, until it's made the player's own or another is started.
 pub var shared = shared_in_address()
 
-// What's kept is only read as the page opens, so each tab goes on with its own game.
+// What's kept is only loaded as the page opens, so each tab goes on with its own game.
 pub var history = @shared?.story else kept.open(@chosen)
 
 // The earlier moment that's on show, counting from 0. It's none at the game's last moment.
@@ -102,12 +103,45 @@ pub fn start(take next: Setup) {
 }
 
 // Drops the moves after the moment that's on show, and resumes there.
-pub fn play_on() {
-  claim (take_up called) == old @can_play_on
-  claim before take_up(next, story) { next == old @chosen and story == old @shown }
+pub action play_on() {
+  skip if running
+  claim before make_own(story) { old @can_play_on and story == old @shown }
 
-  if @can_play_on { take_up(@chosen, @shown) }
+  if @can_play_on { await make_own(@shown) }
 }
+
+pub action replay() {
+  skip if running
+
+  await make_own(@history.up_to(0))
+}
+
+// Plays this game in place of the one on the page, on the same cluster and against the same rival.
+fn make_own(take story: Story) {
+  claim before take_up(next, taken) { next == old @chosen and taken == story }
+
+  // A shared game never costs the player a kept move unless she agrees.
+  claim before take_up(_, _) {
+    old @shared is none or loses_kept_move returned false or dialog.confirm returned true
+  }
+
+  setup = @chosen
+  if @shared is not none and loses_kept_move(setup, story) {
+    is_agreed = await dialog.confirm(
+      "Replace your own game?",
+      detail: "You have a game on this cluster against this rival. Some or all of its moves would be lost.",
+      accept: "Replace it",
+      decline: "Keep my game",
+      is_destructive: true,
+    )
+    if not is_agreed { return }
+  }
+
+  take_up(setup, story)
+}
+
+// The kept game is read afresh, since another tab may have changed it.
+fn loses_kept_move(setup: Setup, story: Story) -> Bool { not story.carries_on(kept.open(setup)) }
 
 // Shows one of the game's moments, if it has that one.
 pub fn show(wanted: Int) {

@@ -126,3 +126,13 @@ pub fn Story.moves(self) -> List<Move> {
 
   moves
 }
+
+// Whether this game begins with every move of the other, so that none is lost in its place.
+pub fn Story.carries_on(self, other: Story) -> Bool {
+  spec ours = @moves()
+  spec theirs = other.moves()
+  claim result == (theirs.size <= ours.size and every n in 0..theirs.size { ours[n] == theirs[n] })
+
+  (moves, earlier) = (@moves(), other.moves())
+  earlier.size <= moves.size and moves[..earlier.size] == earlier
+}

@@ -27,7 +27,7 @@ pub view Ending(outcome: Outcome) {
     } else {
       <button class="primary" on.click={start_fresh(session.chosen.rival)}>"Another swarm"</button>
     }
-    <button on.click={session.start(session.chosen)}>"Replay this one"</button>
+    <button on.click={session.replay()}>"Replay this one"</button>
   </div>
 }
 
