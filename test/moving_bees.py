@@ -112,7 +112,7 @@ def check_nothing_covers_a_cell(tab):
             assert not covered, f"{milliseconds} ms after {targets}, something covers {covered}"
 
 
-def main():
+def in_chromium(*checks):
     chromium = (os.environ.get("CHROME") or os.environ.get("CHROME_PATH")
                 or shutil.which("chromium") or sys.exit("this needs Chromium"))
     handler = functools.partial(QuietHandler, directory=os.environ["SITE"])
@@ -121,11 +121,12 @@ def main():
     with tempfile.TemporaryDirectory(ignore_cleanup_errors=True) as profile:
         tab = Tab(chromium, profile, f"http://127.0.0.1:{server.server_port}/?cluster=1&rival=friend")
         try:
-            check_nothing_covers_a_cell(tab)
-            check_click_beside_a_ripple(tab)
+            for check in checks:
+                check(tab)
         finally:
             tab.browser.terminate()
             tab.browser.wait()
 
 
-main()
+if __name__ == "__main__":
+    in_chromium(check_nothing_covers_a_cell, check_click_beside_a_ripple)

@@ -11,6 +11,11 @@ pub fn spell(told: Story) -> Text {
   told.moves().map(move => words.name_of(move.target)).join("-")
 }
 
+// The end of a game's link.
+pub fn query(chosen: Setup, told: Story) -> Text {
+  "?cluster={chosen.seed}&rival={chosen.rival.name}&moves={spell(told)}"
+}
+
 pub fn read(chosen: Setup, moves: Str) -> Reading {
   var targets = List<Int>()
   for name in moves.split('-') { targets.push(words.bee_named(name) else break) }

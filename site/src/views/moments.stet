@@ -1,6 +1,7 @@
-// The buttons that step through a game, and the words for the moment that's on show.
+// The buttons that step through a game or copy its link, and the words for the moment that's on show.
 import icons { Icon }
 import ../session
+import ../sharing
 import ../words
 
 pub view Moments() {
@@ -21,11 +22,22 @@ pub view Moments() {
       <button disabled={@is_last} on.click={session.show(session.last_moment)}>
         <Icon name={icons.chevron_last}/>"Last"
       </button>
+      <button on.click={sharing.copy_link()}><Icon name={icons.link}/>"Copy link"</button>
     </div>
     <p>
       <b id="moment" role="status">"Moment {session.moment + 1} of {session.last_moment + 1}"</b>
       " "
       <span id="cause">{words.about_moment(session.shown)}</span>
     </p>
+    <div id="copied" role="status">
+      if sharing.outcome is some(tried) {
+        if tried.is_copied {
+          <span class="done">"Link copied."</span>
+        } else {
+          "The link couldn't be copied, so here it is: "
+          <code id="link">{tried.address}</code>
+        }
+      }
+    </div>
   </div>
 }
