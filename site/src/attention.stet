@@ -1,6 +1,6 @@
 // The bee that the player is looking at, and what would follow from going to her.
 import ./cluster { BeeId }
-import ./forecast { Forecast }
+import ./forecast { Forecast, Prospect }
 import ./game { Game }
 import ./planner { Skill }
 import ./session { Occasion }
@@ -53,6 +53,14 @@ pub live awaiting_tap: BeeId? = if @subject is none and @hint?.occasion == sessi
 
 pub live outlook =
   Forecast(if @previewed is some(id) { session.now.after(id) } else { session.now })
+
+live left_alone = Forecast(session.now)
+
+// What the previewed move holds for a bee who isn't dancing now.
+pub fn prospect(id: BeeId) -> Prospect? {
+  if @previewed is none or session.now.swarm.moods[id] is :dancing(_, _) { return none }
+  @outlook.prospect(@left_alone, id)
+}
 
 pub fn set_touching(is_finger: Bool) {
   claim identical(session.history, old session.history)

@@ -226,6 +226,31 @@ pub fn Forecast.first_dance(self, id: BeeId) -> (Int, Site)? {
   none
 }
 
+// What a move does to a bee's first dance, which is some steps from now and for a site.
+pub type Prospect = changed(Int, Site) | same(Int, Site) | averted(Int, Site)
+
+// Compares this forecast, which follows a move, with the one that doesn't.
+pub fn Forecast.prospect(self, unmoved: Forecast, id: BeeId) -> Prospect? {
+  spec dance = @first_dance(id)
+  spec anyway = unmoved.first_dance(id)
+  claim (result is some(:same(_, _))) == (dance is not none and dance == anyway)
+  claim (result is some(:changed(_, _))) == (dance is not none and dance != anyway)
+  claim if result is some(:changed(step, site) | :same(step, site)) { dance == some((step, site)) }
+
+  // A dance isn't called averted if it's only that the game is won before it.
+  claim (result is some(:averted(_, _)))
+    == (dance is none and anyway is some((step, _)) and step < @steps.size)
+  claim if result is some(:averted(step, site)) { anyway == some((step, site)) }
+
+  otherwise = unmoved.first_dance(id)
+  if @first_dance(id) is some((step, site)) {
+    return if otherwise == (step, site) { :same(step, site) } else { :changed(step, site) }
+  }
+
+  (step, site) = try otherwise
+  if step < @steps.size { :averted(step, site) } else { none }
+}
+
 // Among the first `size` bees, a round changes the head count only by those who tire or join.
 proof fn every_head_is_counted(bees: Swarm, network: Cluster, site: Site, size: Int) {
   require 0 <= size <= bee_count

@@ -31,3 +31,20 @@ test "a forecast stops at nightfall" {
   for _ in 0..22 { late.end_round() }
   expect Forecast(late).steps.map(step => step.round) == [23, 24, 25]
 }
+
+test "a move changes a bee's dance by its round or its site, or averts it, or leaves it the same" {
+  // The Tower's dance at bee 10 spreads both ways, by a bee a round.
+  now = chain_game([(10, :dancing(:tower, 4))], oak_scout: 12)
+  (unmoved, danced, stopped) = (Forecast(now), Forecast(now.after(14)), Forecast(now.after(10)))
+  expect danced.prospect(unmoved, 8) == :same(2, :tower)
+  expect danced.prospect(unmoved, 13) == :changed(1, :oak)
+  expect danced.prospect(unmoved, 19) == :changed(5, :oak)
+  expect danced.prospect(unmoved, 30) is none
+  expect stopped.prospect(unmoved, 8) == :averted(2, :tower)
+}
+
+test "a move that wins at once averts nobody's dance" {
+  now = chain_game(run_of(1, 17, :dancing(:oak, 4)))
+  expect Forecast(now).first_dance(18) == (1, :oak)
+  expect Forecast(now.after(0)).prospect(Forecast(now), 18) is none
+}

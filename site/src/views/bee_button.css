@@ -16,10 +16,18 @@
 .cross { stroke: #ff5d47; stroke-width: 8; stroke-linecap: round }
 
 /* The prospects appear in the order in which the bees would join. */
-.prospect { animation: appear 0.2s calc(var(--step) * 80ms) backwards }
-.halo { fill: var(--site); fill-opacity: 0.16; stroke: var(--site); stroke-width: 2.5; stroke-dasharray: 5 5.4 }
-.prospect rect { fill: var(--site) }
-.prospect text { fill: #21150e; font-size: 16px; font-weight: 800; text-anchor: middle }
+.prospect, .averted { animation: appear 0.2s calc(var(--step) * 80ms) backwards }
+.halo { fill: none }
+text { font-size: 16px; font-weight: 800; text-anchor: middle }
+
+/* What the move changes is solid and bright, and what would happen anyway is hollow and dim. */
+.changed .halo { fill: var(--site); fill-opacity: 0.28; stroke: var(--site); stroke-width: 3.5; stroke-dasharray: 5 5.4 }
+.changed rect { fill: var(--site); stroke: #fff; stroke-width: 2 }
+.changed text { fill: #21150e }
+.same rect { fill: var(--comb); stroke: var(--site); stroke-opacity: 0.45 }
+.same text { fill: var(--site); fill-opacity: 0.8; font-weight: 500 }
+.averted rect { fill: var(--comb); stroke: #ff5d47; stroke-width: 2.5 }
+.averted text { fill: var(--site); text-decoration: line-through }
 
 @keyframes appear { from { opacity: 0; scale: 0.6 } }
 @keyframes pulse { to { stroke-opacity: 0.35 } }

@@ -76,13 +76,21 @@ view Prospect(id: BeeId) {
     if not attention.outlook.steps[0].swarm.moods[id].supports(site) {
       <path class="cross" d="M-20 -20 L20 20 M20 -20 L-20 20"/>
     }
-  } else if attention.outlook.first_dance(id) is some((step, site)) {
-    <g class="prospect {site.name}" style.--step="{step}">
-      <circle class="halo" r="33"/>
-      if step > 0 {
-        <rect x="7" y="15" width="31" height="21" rx="10.5"/>
-        <text x="22.5" y="31">"+{step}"</text>
-      }
-    </g>
   }
+  match attention.prospect(id) {
+    some(:changed(step, site)) => <Badge step={step} class="prospect changed {site.name}"/>
+    some(:same(step, site)) => <Badge step={step} class="prospect same {site.name}"/>
+    some(:averted(step, site)) => <Badge step={step} class="averted {site.name}"/>
+    none => {}
+  }
+}
+
+view Badge(step: Int, ...g) {
+  <g style.--step="{step}" ...>
+    <circle class="halo" r="33"/>
+    if step > 0 {
+      <rect x="7" y="15" width="31" height="21" rx="10.5"/>
+      <text x="22.5" y="31">"+{step}"</text>
+    }
+  </g>
 }
