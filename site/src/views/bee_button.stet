@@ -89,8 +89,9 @@ view Badge(step: Int, ...g) {
   <g style.--step="{step}" ...>
     <circle class="halo" r="33"/>
     if step > 0 {
-      <rect x="7" y="15" width="31" height="21" rx="10.5"/>
-      <text x="22.5" y="31">"+{step}"</text>
+      // Scouts stand in the gaps at her sides, so this goes on her tail.
+      <rect x="-15.5" y="15" width="31" height="21" rx="10.5"/>
+      <text y="31">"+{step}"</text>
     }
   </g>
 }

@@ -82,7 +82,7 @@ view WalkingScout(site: Site) {
     <g key={@moves.size} class.butting={@moves.last()?.is_stop else false}>
       <g transform="translate(0 -36)"><Scout site={site}/></g>
       if @moves.last() is some(move) {
-        <text class="cry" y="-62">
+        <text class="cry" y="-70">
           if move.is_stop { "Beep!" } else { "Waggle!" }
         </text>
       }

@@ -1,5 +1,5 @@
 import test_tabs { BrowserTab, css }
-import ../playing { open_for_two, play_out }
+import ../playing { go_to, oak_victory, open_for_two, open_saved, play_out }
 
 with test_tabs
 
@@ -33,4 +33,22 @@ test "a dancer only presses the bees who are undecided" {
   // Bee 13 has recruited bee 21, so she's left pressing bee 6.
   expect tab.count(css(`.urging[d^="M199 300 "]`)) == 1
   expect tab.count(css(`.urging.oak[d="M199 300 L242 224"]`)) == 1
+}
+
+test "no scout stands on a badge" {
+  set_time_limit(120s)
+  tab = open_saved(1, "friend", oak_victory)
+  tab.set_reduced_motion(true)
+  var badges_seen = 0
+  for moment in [7, 8, 10, 11, 13, 14] {
+    go_to(tab, moment)
+    tab.press("h")
+    scouts = tab.bounding_boxes(css(".board .scout"))
+    for badge in tab.bounding_boxes(css(".bee rect")) {
+      expect scouts.size == 2 and not scouts.any(scout => scout.overlaps(badge))
+      badges_seen += 1
+    }
+  }
+
+  expect badges_seen > 60
 }
