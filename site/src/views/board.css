@@ -34,6 +34,11 @@
   animation: cry 1.3s ease-out;
 }
 
+.name-tag { pointer-events: none }
+.name-tag rect { fill: var(--cream); stroke: #21150e; stroke-width: 1.5 }
+.name-tag text { fill: #21150e; font-size: 18px; font-weight: 700; letter-spacing: -0.3px; text-anchor: middle }
+.held-out rect { fill: var(--marked) }
+
 /* The cluster fades while the swarm takes off, and comes back so that the end can be studied. */
 .departed .crowd, .departed .huddle { animation: fade-away 7s 0.9s }
 .across { animation: across 2.2s var(--delay) cubic-bezier(0.5, -0.7, 0.5, 1.3) }

@@ -1,8 +1,11 @@
 // The cluster on its branch, with the two scouts.
+import ../attention
 import ../bee { Site }
 import ../cluster { BeeId, bee_count }
+import ../hindsight
 import ../session
 import ../swarm { Swarm }
+import ../words
 import ./bee_art { Flyer, Scout }
 import ./bee_button { BeeButton }
 import ./geometry { entrance_of, place_of, scene_height }
@@ -12,6 +15,9 @@ import ./scenery { Branch, Scenery }
 pub view Board() {
   live mover = session.now.mover() else Site.oak
   live winner: Site? = if session.now.outcome() is some(:chosen(site)) { site } else { none }
+  live just_played: BeeId? = session.shown.moves().last()?.target
+  live in_focus = [attention.previewed, attention.hinted, @just_played].filter_map(id => id)
+  live named = Set.of(@in_focus + hindsight.marked).keys().sorted()
 
   <svg
     class="board {@mover.name}"
@@ -30,9 +36,28 @@ pub view Board() {
     <g class="crowd">
       for id in 0..bee_count { <BeeButton id={id}/> }
       for site in Site.all { <WalkingScout site={site}/> }
+      for id in @named { <NameTag id={id}/> }
     </g>
     if @winner is some(site) { <Flight site={site}/> }
   </svg>
+}
+
+// It's drawn over the bees and the scouts, where her badge would go, or just below if she has one.
+view NameTag(id: BeeId) {
+  live has_badge = attention.prospect(id)
+      is some(:changed(step, _) | :same(step, _) | :averted(step, _))
+    and step > 0
+  live breadth = 16 + 9 * words.name_of(id).size
+
+  <g
+    class="name-tag"
+    class.held-out={hindsight.marked.has(id)}
+    transform="translate({place_of(id).x} {place_of(id).y + if @has_badge { 38 } else { 14 }})"
+    aria-hidden="true"
+  >
+    <rect x={-F64(@breadth) / 2.0} width={@breadth} height="23" rx="6"/>
+    <text y="17.5">{words.name_of(id)}</text>
+  </g>
 }
 
 // The whole swarm streams to its new home. Each bee's x and y ease differently, so she flies a

@@ -1,5 +1,5 @@
-import test_tabs { BrowserTab, css }
-import ../playing { go_to, oak_victory, open_for_two, open_saved, play_out }
+import test_tabs { BrowserTab, css, wait }
+import ../playing { bee, go_to, id_of, oak_victory, open_for_two, open_saved, play_out, text_of }
 
 with test_tabs
 
@@ -51,4 +51,47 @@ test "no scout stands on a badge" {
   }
 
   expect badges_seen > 60
+}
+
+test "a bee's name shows when she's previewed, hinted or just played" {
+  tab = open_for_two()
+  tab.hover(bee(id_of("Jasmine")))
+  expect tab.count(css(".name-tag")) == 0
+  tab.click("Hint")
+  tab.hover(bee(id_of("Holly")))
+  expect text_of(tab, ".name-tag") == "Daisy | Holly"
+  play_out(tab, [id_of("Holly")])
+  expect text_of(tab, ".name-tag") == "Holly"
+
+  // The advice still names the last move once the swarm has responded.
+  play_out(tab, [id_of("Dahlia")])
+  expect text_of(tab, "#cause") == "The swarm responded." and text_of(tab, ".name-tag") == "Dahlia"
+}
+
+test "looking back names a marked or previewed bee, and the one who was played then" {
+  set_time_limit(120s)
+  tab = open_saved(1, "friend", oak_victory)
+  wait(1s)
+  tab.click("Show me")
+  tab.hover(css("h1"))
+  expect text_of(tab, ".held-out") == "Crocus | Ginger | Hazel | Laurel"
+  expect text_of(tab, ".name-tag:not(.held-out)") == "Freesia"
+  go_to(tab, 11)
+  tab.hover(bee(id_of("Laurel")))
+  expect text_of(tab, ".name-tag") == "Camellia | Laurel"
+
+  // Laurel is at (672, 376).
+  expect text_of(tab, `.name-tag[transform="translate(672 390)"]`) == "Laurel"
+}
+
+test "a name keeps off its bee's badge" {
+  // Freesia has just been silenced, and will join again.
+  tab = open_saved(1, "friend", [14, 19, 17, 15, 15, 18, 19, 17])
+  tab.set_reduced_motion(true)
+  tab.press("h")
+  expect tab.count(css("#bee-17 rect")) == 1 and text_of(tab, ".name-tag").contains("Freesia")
+  badges = tab.bounding_boxes(css(".bee rect"))
+  for name in tab.bounding_boxes(css(".name-tag rect")) {
+    expect not badges.any(badge => badge.overlaps(name))
+  }
 }
