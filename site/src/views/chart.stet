@@ -15,6 +15,7 @@ const margin = 44.0
 // The bars leave a lane down the middle for the rounds' numbers.
 const lane = 9.0
 const longest_bar = 90.0
+const total_room = 15.0
 const rounds_shown = 11
 const fewest_columns = 7
 
@@ -22,6 +23,13 @@ const fewest_columns = 7
 fn level(site: Site, count: Int, most: Int) -> F64 {
   offset = lane + longest_bar * F64(count) / F64(most)
   if site == :oak { middle - offset } else { middle + offset }
+}
+
+// A total goes just past its bar's tip, or past the quorum's line if that would cross it.
+fn total_baseline(site: Site, count: Int, most: Int) -> F64 {
+  (tip, line) = (level(site, count, most), level(site, quorum, most))
+  edge = if count < quorum and (tip - line).abs() < total_room { line } else { tip }
+  if site == :oak { edge - 3.0 } else { edge + 11.0 }
 }
 
 pub view Chart() {
@@ -75,7 +83,6 @@ pub view Chart() {
 
 view Bar(census: Census, site: Site, most: Int, breadth: F64) {
   live bands = census.for_site(site)
-  live tip = level(site, census.total(site), most)
 
   <g class="bar {site.name}">
     for i, band in @bands key band.began {
@@ -91,7 +98,7 @@ view Bar(census: Census, site: Site, most: Int, breadth: F64) {
       />
     }
     if not @bands.is_empty() {
-      <text class="total" y={if site == :oak { @tip - 3.0 } else { @tip + 11.0 }}>
+      <text class="total" y={total_baseline(site, census.total(site), most)}>
         "{census.total(site)}"
       </text>
     }

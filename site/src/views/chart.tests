@@ -1,6 +1,7 @@
 import test_tabs { css }
 import ../playing {
-  bee, id_of, open_after, open_against, open_for_two, play_out, text_of, tower_decline,
+  bee, game_a_moves, id_of, open_after, open_against, open_for_two, open_shared, play_out, text_of,
+  tower_decline,
 }
 
 with test_tabs
@@ -75,4 +76,29 @@ test "a site that rallies, but not to what it has, fades to its lowest count" {
   tab = open_after(1, "Acacia Pansy Sage Erica Daisy Rose Ivy Bramble")
   expect text_of(tab, ".forecast .oak .total") == "7 | 5 | 4 | 5 | 8"
   expect text_of(tab, "#peak") == "The Oak fades from 9 to 4 by round 7."
+}
+
+test "the quorum's line crosses no total, on either side" {
+  // The Oak comes close to the quorum in one forecast, and the Tower in the other.
+  (cluster, moves) =
+    each((1, "{game_a_moves}-Laurel"), (20, "Bramble-Laurel-Jasmine-Camellia-Ivy-Quince"))
+  tab = open_shared(cluster, "friend", moves)
+  expect tab.texts(css(if cluster == 1 { ".oak .total" } else { ".tower .total" }))
+    .any(total => total == "16" or total == "17")
+  lines = tab.bounding_boxes(css(".quorum")).map(line => line.y + line.height / 2.0)
+  for total in tab.bounding_boxes(css(".total")) {
+    expect lines.size == 2 and not lines.any(y => total.y < y < total.y + total.height)
+  }
+}
+
+test "no total of any size is on the quorum's line, or off the chart" {
+  for most in quorum..=43 {
+    for count in 1..=most {
+      for site in Site.all {
+        // The digits are 8 units high.
+        (foot, line) = (total_baseline(site, count, most), level(site, quorum, most))
+        expect (line > foot + 2.0 or line < foot - 10.0) and 8.0 <= foot <= height
+      }
+    }
+  }
 }
