@@ -2,6 +2,7 @@
 import icons { Icon }
 import widgets/dialog
 import widgets/shortcuts { Command }
+import widgets/toasts
 import ./attention
 import ./bee { Site }
 import ./kept
@@ -103,6 +104,7 @@ view Page() {
       <Help on.close={@popup = none}><shortcuts.Sheet commands={commands}/></Help>
     }
     <dialog.ConfirmDialog/>
+    <toasts.ToastList/>
   </main>
 }
 

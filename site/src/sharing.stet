@@ -1,26 +1,27 @@
 // Copying the link of the game that's on the page.
 import browser
+import widgets/toasts
 import ./link
 import ./session
 
-pub data Attempt { query: Text, address: Text, is_copied: Bool }
+data Refusal { query: Text, address: Text }
 
-var attempt: Attempt? = none
+var refusal: Refusal? = none
 
 // It has all of the game's moves, whichever moment is on show.
 live query = link.query(session.chosen, session.history)
 
-// What came of the last try, unless the game has changed since.
-pub live outcome: Attempt? = if @attempt?.query == @query { @attempt } else { none }
+// The link that the browser wouldn't copy, unless the game has changed since.
+pub live uncopied: Text? = if @refusal?.query == @query { @refusal?.address } else { none }
 
 pub action copy_link() {
   restart if running
 
-  (copied, address) = (@query, "{window.location.origin}{window.location.pathname}{@query}")
-  is_copied = await Clipboard.write(address)
-  @attempt = Attempt { query: copied, address, is_copied }
-  if is_copied {
-    await sleep(3s)
-    @attempt = none
+  (wanted, address) = (@query, "{window.location.origin}{window.location.pathname}{@query}")
+  if await Clipboard.write(address) {
+    @refusal = none
+    toasts.show("Link copied.", kind: :success, duration: 3s)
+  } else {
+    @refusal = Refusal { query: wanted, address }
   }
 }

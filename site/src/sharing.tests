@@ -22,7 +22,7 @@ test "a link has all the moves, whichever moment is shown, and opens them in ano
   go_to(tab, 4)
   path = copy_path(tab)
   expect path == "/?cluster=1&rival=friend&moves={game_a_moves}"
-  expect text_of(tab, "#copied, #moment") == "Moment 4 of 11 | Link copied."
+  expect text_of(tab, "#moment") == "Moment 4 of 11" and tab.is_visible("Link copied.")
   wait(5s)
   expect not tab.is_visible("Link copied.")
 

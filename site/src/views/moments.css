@@ -1,15 +1,12 @@
 /* The buttons come before the words, so that they stay under a finger as the words change. */
-.moments { position: relative; display: flex; flex-wrap: wrap; align-items: center; gap: 0 0.9rem }
+.moments { display: flex; flex-wrap: wrap; align-items: center; gap: 0 0.9rem }
 .steps { display: flex; gap: 0.4rem }
 button { gap: 0.2rem; border: 1px solid var(--border); background: var(--panel); white-space: nowrap }
 button:hover:enabled { border-color: var(--primary) }
 p { flex: 1 1 17rem; margin: 0; font-size: 0.85rem; line-height: 1.25 }
 b { display: block }
 #cause { color: var(--muted-foreground) }
-
-/* The good news floats over the foot of the scene, so that nothing moves to make room for it. */
-.done { position: absolute; bottom: calc(100% + 1rem); left: 50%; translate: -50%; padding: 0.3rem 0.8rem; border-radius: 1rem; background: var(--comb); color: var(--cream); pointer-events: none }
-#copied { flex-basis: 100%; min-width: 0; font-size: 0.85rem }
+#uncopied { flex-basis: 100%; min-width: 0; font-size: 0.85rem }
 #link { overflow-wrap: anywhere; user-select: all }
 
 @media (max-width: 56rem), (orientation: portrait) {
@@ -17,4 +14,8 @@ b { display: block }
   button { flex: auto; gap: 0.1rem; padding-inline: 0.25rem; font-size: 0.8rem; touch-action: manipulation }
   p { padding-top: 0.2rem; font-size: 0.78rem; text-align: center }
   b { display: inline }
+}
+
+@media (max-width: 23rem) {
+  button { font-size: 0.75rem }
 }

@@ -29,14 +29,10 @@ pub view Moments() {
       " "
       <span id="cause">{words.about_moment(session.shown)}</span>
     </p>
-    <div id="copied" role="status">
-      if sharing.outcome is some(tried) {
-        if tried.is_copied {
-          <span class="done">"Link copied."</span>
-        } else {
-          "The link couldn't be copied, so here it is: "
-          <code id="link">{tried.address}</code>
-        }
+    <div id="uncopied" role="status">
+      if sharing.uncopied is some(address) {
+        "The link couldn't be copied, so here it is: "
+        <code id="link">{address}</code>
       }
     </div>
   </div>
