@@ -32,7 +32,13 @@ claim never uses session.make_own except [session.play_on, session.replay]
 // Nothing is written to the browser but the game on the page, and only when it changes.
 claim never uses Storage.set except [kept.keep]
 claim never uses kept.keep except [session.save]
-claim never uses session.save except [session.take_up, session.play, session.undo, session.move_rival]
+
+claim never uses session.save except [
+  session.take_up,
+  session.play,
+  session.undo,
+  session.move_rival,
+]
 
 type Action = hint | undo | first | back | forward | last | new_game | help
 type Popup = new_game | help

@@ -102,6 +102,16 @@ test "each shortcut does what the help says" {
   expect tab.is_visible("A new swarm")
 }
 
+test "the help explains looking back, the last chance and sharing, and lists their keys" {
+  tab = open_for_two()
+  tab.click("How to play")
+  expect text_of(tab, ".help h3").ends_with("Look back | Find the last chance | Share a game")
+  tab.click(css("summary"))
+  expect ["First moment", "Back a moment", "Forward a moment", "Last moment"].all(
+    label => tab.is_visible(label)
+  )
+}
+
 test "on a phone, the cluster and both head counts fit on the screen" {
   tab = open_against("keen")
   tab.resize(390, 800)

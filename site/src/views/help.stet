@@ -50,13 +50,33 @@ pub view Help(on.close, children: view()) {
         <StackedCascades/>
         <h3>"Peak together"</h3>
         <p>
-          "One dance is never enough, so time several cascades to add up. {words.pointing(attention.is_touching)} a lit bee for a preview, where +2 marks a bee who'd join in two rounds."
+          "One dance is never enough, so time several cascades to add up. {words.pointing(attention.is_touching)} a lit bee for a preview, where +2 marks a bee who'd join in two rounds. It's bright if your move changes that, dim if she'd join anyway, and struck out if your move prevents it."
         </p>
       </li>
     </ul>
     <p>
       "The scouts take turns to go first, so you'll often move twice running. If both sites reach the quorum together, the larger wins, and a dead heat plays on. Night falls after round {last_round}, and that's a draw."
     </p>
+    <ul>
+      <li>
+        <h3>"Look back"</h3>
+        <p>
+          "First, Back, Forward and Last step through the game's moments, while the game waits. You can preview and ask for hints there, but not move. “Play on from here” drops the later moves and resumes."
+        </p>
+      </li>
+      <li>
+        <h3>"Find the last chance"</h3>
+        <p>
+          "A move held out if, after it, the loser could have lasted through the round in which she lost. The ending gives the latest of her last three turns that had one, and “Show me” marks those bees in pink."
+        </p>
+      </li>
+      <li>
+        <h3>"Share a game"</h3>
+        <p>
+          "“Copy link” copies the game with all its moves. Whoever opens it can look through it, and make it their own with “Play on from here” or “Replay this one”."
+        </p>
+      </li>
+    </ul>
     <details>
       <summary>"Keyboard"</summary>
       <p>"Tab to a lit bee, look around with the arrows, and go with Enter."</p>
