@@ -24,9 +24,11 @@ import ./views/turn { Turn }
 claim never uses session.play except [attention.press]
 claim never uses attention.press except [BeeButton]
 claim never uses Story.play except [session.play, session.move_rival, Saved.resume]
+claim never uses Story.respond except [session.move_swarm, Saved.resume]
 claim never uses Story.take_back except [session.undo]
 claim never uses Story.new except [session.start, Saved.resume]
-claim never uses session.take_up except [session.start, session.make_own]
+claim never uses session.take_up except [session.start, session.resume]
+claim never uses session.resume except [session.make_own]
 claim never uses session.make_own except [session.play_on, session.replay]
 
 // Nothing is written to the browser but the game on the page, and only when it changes.
@@ -40,10 +42,15 @@ claim never uses session.save except [
   session.move_rival,
 ]
 
+// A shared game never takes the place of a kept move unless the player agrees.
+claim before session.resume(setup, story) {
+  session.loses_kept_move(setup, story) returned false or dialog.confirm returned true
+}
+
 type Action = hint | undo | first | back | forward | last | new_game | help
 type Popup = new_game | help
 
-const commands: List<Command<Action>> = [
+live commands: List<Command<Action>> = [
   Command { id: Action.hint, label: "Hint", keys: "h" },
   Command { id: Action.undo, label: "Undo", keys: "u" },
   Command { id: Action.first, label: "First moment", keys: "home" },
@@ -85,7 +92,7 @@ view Page() {
   <main
     on.keydown={
       attention.set_touching(false)
-      if @listener.press(event, commands) is some(chosen) { run_by_key(chosen) }
+      if @listener.press(event, @commands) is some(chosen) { run_by_key(chosen) }
     }
     on.pointerdown={attention.set_touching(event.touch)}
   >
@@ -107,7 +114,7 @@ view Page() {
     </aside>
     if @popup is some(:new_game) { <NewGame on.close={@popup = none}/> }
     if @popup is some(:help) {
-      <Help on.close={@popup = none}><shortcuts.Sheet commands={commands}/></Help>
+      <Help on.close={@popup = none}><shortcuts.Sheet commands={@commands}/></Help>
     }
     <dialog.ConfirmDialog/>
     <toasts.ToastList/>

@@ -114,12 +114,16 @@ pub fn Game.moves(self) -> List<BeeId> {
     if @is_legal(id) { result.has(id) }
   }
 
+  claim result.all_distinct(id => id)
+
   // A scout is never stuck.
   claim if @mover() is some(site) { result.has(@scout(site)) }
 
   site = @mover() else return []
   var moves = List<BeeId>()
   for id in 0..bee_count {
+    invariant moves.all_distinct(one => one) and every one in moves { one < id }
+
     if @can_reach(site, id) { moves.push(id) }
   }
 

@@ -86,11 +86,22 @@ pub fn find(told: Story, winner: Site) -> Chance? {
   won_in = told.moments[told.moments.size - 2].round
   var turns = 0, memory = Memory {}
   for moment in reverse 0..told.moments.size - 1 {
+    invariant turns == turns_after(told, winner.rival(), moment - 1) and turns < 3
+    invariant every later in moment..end {
+      every id in 0..bee_count { not holds_out(told, winner, later, id) }
+    }
+
     then = told.moments[moment]
     if then.mover() != winner.rival() { continue }
     moves = then.moves()
     var holding = List<BeeId>()
-    for target in moves {
+    for at, target in moves {
+      invariant every id in 0..bee_count {
+        holding.has(id) == (moves[..at].has(id) and holds_out(told, winner, moment, id))
+      }
+
+      invariant holding.all_distinct(id => id)
+
       if not wins_by(then.after(target), winner, won_in, edit memory) { holding.push(target) }
     }
 
@@ -120,9 +131,18 @@ fn wins_by(take position: Game, site: Site, round: Int, edit memory: Memory) -> 
   if position.outcome() is some(outcome) { return outcome == :chosen(site) }
   if position.round > round { return false }
 
+  prove position.mover() is not none
+  prove can_win_by(old position, site, round) == can_win_by(position, site, round)
+
   // One move is enough, if it wins on the site's turn or holds out on its rival's.
   is_own_turn = position.mover() == site
-  for target in position.moves().sorted_by(id => -memory.times[slot(position, id)]) {
+  moves = position.moves().sorted_by(id => -memory.times[slot(position, id)])
+  prove every id in 0..bee_count { moves.has(id) == position.is_legal(id) }
+  for at, target in moves {
+    invariant every i in 0..at {
+      can_win_by(position.after(moves[i]), site, round) != is_own_turn
+    }
+
     if wins_by(position.after(target), site, round, edit memory) == is_own_turn {
       memory.clock += 1
       memory.times[slot(position, target)] = memory.clock
@@ -130,5 +150,10 @@ fn wins_by(take position: Game, site: Site, round: Int, edit memory: Memory) -> 
     }
   }
 
+  prove every id in 0..bee_count {
+    if position.is_legal(id) { can_win_by(position.after(id), site, round) != is_own_turn }
+  }
+
+  prove can_win_by(position, site, round) != is_own_turn
   not is_own_turn
 }

@@ -76,6 +76,8 @@ task name_the_opened_game {
 }
 
 fn save() {
+  // Nothing is kept while looking back, or through a shared game.
+  proved require @looking_back is none and @shared is none
   claim before kept.keep(setup, story) { setup == old @chosen and story == old @history }
   claim kept.keep called
 
@@ -85,15 +87,15 @@ fn save() {
 // Makes this the game that's being played, and keeps it.
 fn take_up(take next: Setup, take story: Story) {
   claim save called
-  claim @chosen == next and @history == story and @is_playing
+  claim before kept.keep(setup, kept_story) { setup == next and kept_story == story }
 
   @history = story
   @shared = none
   @looking_back = none
   @rewinds += 1
   @chosen = next
-  show_in_address()
   save()
+  show_in_address()
 }
 
 pub fn start(take next: Setup) {
@@ -103,30 +105,18 @@ pub fn start(take next: Setup) {
 }
 
 // Drops the moves after the moment that's on show, and resumes there.
-pub action play_on() {
-  skip if running
-  claim before make_own(story) { old @can_play_on and story == old @shown }
-
-  if @can_play_on { await make_own(@shown) }
+pub fn play_on() {
+  if @can_play_on { make_own(@shown) }
 }
 
-pub action replay() {
-  skip if running
-
-  await make_own(@history.up_to(0))
-}
+pub fn replay() { make_own(@history.up_to(0)) }
 
 // Plays this game in place of the one on the page, on the same cluster and against the same rival.
-fn make_own(take story: Story) {
-  claim before take_up(next, taken) { next == old @chosen and taken == story }
-
-  // A shared game never costs the player a kept move unless she agrees.
-  claim before take_up(_, _) {
-    old @shared is none or loses_kept_move returned false or dialog.confirm returned true
-  }
+action make_own(take story: Story) {
+  skip if running
 
   setup = @chosen
-  if @shared is not none and loses_kept_move(setup, story) {
+  if loses_kept_move(setup, story) {
     is_agreed = await dialog.confirm(
       "Replace your own game?",
       detail: "You have a game on this cluster against this rival. Some or all of its moves would be lost.",
@@ -137,11 +127,17 @@ fn make_own(take story: Story) {
     if not is_agreed { return }
   }
 
-  take_up(setup, story)
+  resume(setup, story)
 }
 
-// The kept game is read afresh, since another tab may have changed it.
-fn loses_kept_move(setup: Setup, story: Story) -> Bool { not story.carries_on(kept.open(setup)) }
+// It's apart from `start` so that app.stet can claim when it's called.
+fn resume(take setup: Setup, take story: Story) { take_up(setup, story) }
+
+// Whether a shared game would cost the player a move of her own. Her kept game is read afresh,
+// since another tab may have changed it.
+fn loses_kept_move(setup: Setup, story: Story) -> Bool {
+  @shared is not none and not story.carries_on(kept.open(setup))
+}
 
 // Shows one of the game's moments, if it has that one.
 pub fn show(wanted: Int) {
@@ -160,6 +156,7 @@ pub fn play(target: BeeId) {
   claim before Story.play(story, played) { rival.awaits_person(story.now()) and played == target }
   claim Story.play.calls.size == Int(old @is_playing and rival.awaits_person(old @history.now()))
   claim after Story.play(_, _) returned true { save called }
+  claim old @is_playing or identical(@history, old @history)
 
   if @is_playing and @is_persons_turn and @history.play(target) { save() }
 }
@@ -167,6 +164,7 @@ pub fn play(target: BeeId) {
 pub fn undo() {
   claim before Story.take_back(_, rival) { rival == old @chosen.rival }
   claim (save called) == old @can_undo
+  claim old @is_playing or identical(@history, old @history)
 
   if not @can_undo { return }
   @history.take_back(@chosen.rival)
@@ -179,7 +177,13 @@ task take_other_turns {
   restart on @now
 
   await sleep(beat)
-  if @history.awaits_swarm() { @history.respond() } else { move_rival() }
+  if @history.awaits_swarm() { move_swarm() } else { move_rival() }
+}
+
+fn move_swarm() {
+  claim old @is_playing or identical(@history, old @history)
+
+  if @is_playing { @history.respond() }
 }
 
 fn move_rival() {
@@ -194,13 +198,16 @@ fn move_rival() {
   }
 
   claim before Story.play(_, target) { planner.choose returned some(target) }
-  claim if old @history.now().mover() is some(:tower) and old @chosen.rival != :friend {
+  claim if old @is_playing
+      and old @history.now().mover() is some(:tower)
+      and old @chosen.rival != :friend {
     Story.play returned true
   }
 
   claim after Story.play(_, _) returned true { save called }
+  claim old @is_playing or identical(@history, old @history)
 
-  if @is_persons_turn { return }
+  if @is_persons_turn or not @is_playing { return }
   skill = @chosen.rival.skill else return
   target = planner.choose(@now, skill, seed: @chosen.seed * @now.round) else return
   if @history.play(target) { save() }

@@ -1,4 +1,5 @@
-// The buttons that step through a game or copy its link, and the words for the moment that's on show.
+// The buttons that step through a game or copy its link, and the words for the moment that's on
+// show.
 import icons { Icon }
 import ../session
 import ../sharing

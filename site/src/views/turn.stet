@@ -11,7 +11,10 @@ fn headline(now: Game) -> Text {
   if now.outcome() is some(outcome) { return words.verdict(outcome) }
   if now.mover() is none and not session.is_playing { return "The swarm to respond" }
   site = now.mover() else return "The swarm responds…"
-  if not session.chosen.rival.is_computer() or not session.is_playing { return "{site.title} to move" }
+  if not session.chosen.rival.is_computer() or not session.is_playing {
+    return "{site.title} to move"
+  }
+
   if site == :oak { "Your move, for the {site.title}" } else { "Your rival is thinking…" }
 }
 
@@ -42,7 +45,9 @@ pub view Turn() {
     <Ending outcome={outcome}/>
   } else {
     if hindsight.chance_shown is some(chance) {
-      <p id="holding" role="status"><b>"The last chance."</b>" {words.about_holding(chance.holding)}"</p>
+      <p id="holding" role="status">
+        <b>"The last chance."</b>" {words.about_holding(chance.holding)}"
+      </p>
     }
     <p id="advice"><Advice/></p>
     if session.can_play_on {
@@ -61,7 +66,9 @@ view Advice() {
     </b>
     " "
     <span id="outlook">{words.consequence(attention.outlook)}</span>
-    if session.is_playing and attention.is_touching and attention.awaiting_tap == id { <b>" Tap her to go."</b> }
+    if session.is_playing and attention.is_touching and attention.awaiting_tap == id {
+      <b>" Tap her to go."</b>
+    }
   } else if attention.subject is some(id) {
     {words.about_bee(session.now, id)}
     if session.is_persons_turn { " Your scout can't get to her this turn." }
