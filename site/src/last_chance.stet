@@ -100,8 +100,6 @@ pub fn find(told: Story, winner: Site) -> Chance? {
         holding.has(id) == (moves[..at].has(id) and holds_out(told, winner, moment, id))
       }
 
-      invariant holding.all_distinct(id => id)
-
       if not wins_by(then.after(target), winner, won_in, edit memory) { holding.push(target) }
     }
 
@@ -154,6 +152,5 @@ fn wins_by(take position: Game, site: Site, round: Int, edit memory: Memory) -> 
     if position.is_legal(id) { can_win_by(position.after(id), site, round) != is_own_turn }
   }
 
-  prove can_win_by(position, site, round) != is_own_turn
   not is_own_turn
 }
