@@ -11,7 +11,7 @@ main {
 
 header { display: flex; flex-wrap: wrap; align-items: center; gap: 0.5rem }
 h1 { margin: 0 auto 0 0; font-size: 1.7rem }
-.scene { overflow: hidden; border-radius: 18px }
+.scene { position: relative; overflow: hidden; border-radius: 18px }
 aside { grid-area: 1 / 2 / 4; display: flex; flex-direction: column; gap: 0.6rem; overflow-y: auto }
 
 section {

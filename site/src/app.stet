@@ -13,6 +13,7 @@ import ./views/bee_button { BeeButton, focus_bee }
 import ./views/board { Board }
 import ./views/chart { Chart }
 import ./views/help { Help }
+import ./views/matchup { Matchup }
 import ./views/moments { Moments }
 import ./views/new_game { NewGame }
 import ./views/tally { Tally }
@@ -100,7 +101,7 @@ view Page() {
       <h1>"The Swarm Makes Up Its Mind"</h1>
       <Toolbar/>
     </header>
-    <div class="scene"><Board/></div>
+    <div class="scene"><Matchup/><Board/></div>
     <Moments/>
     <aside>
       <section aria-label="The turn"><Turn/></section>

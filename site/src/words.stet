@@ -6,6 +6,7 @@ import ./forecast { Forecast, Reckoning, Trend }
 import ./game { Game, Outcome }
 import ./last_chance { Chance }
 import ./remark
+import ./setup { Rival }
 import ./story { Move, Story }
 
 const names: List<Text> = [
@@ -25,6 +26,11 @@ pub fn bee_named(name: Str) -> BeeId? { BeeId.of(try names.find_where(one => one
 // How a player picks out a bee to preview.
 pub fn pointing(is_finger: Bool) -> Text {
   if is_finger { "Tap" } else { "Point at" }
+}
+
+// A rival's name in the middle of a sentence.
+pub fn opponent(rival: Rival) -> Text {
+  if rival.is_computer() { "the {rival.name} scout" } else { "a friend" }
 }
 
 // What a site's scout would do on reaching this bee.
