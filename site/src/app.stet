@@ -11,6 +11,7 @@ import ./session
 import ./story { Story }
 import ./views/bee_button { BeeButton, focus_bee }
 import ./views/board { Board }
+import ./views/change_rival { ChangeRival }
 import ./views/chart { Chart }
 import ./views/help { Help }
 import ./views/matchup { Matchup }
@@ -28,7 +29,7 @@ claim never uses Story.play except [session.play, session.move_rival, Saved.resu
 claim never uses Story.respond except [session.move_swarm, Saved.resume]
 claim never uses Story.take_back except [session.undo]
 claim never uses Story.new except [session.start, Saved.resume]
-claim never uses session.take_up except [session.start, session.resume]
+claim never uses session.take_up except [session.start, session.resume, session.change_rival]
 claim never uses session.resume except [session.make_own]
 claim never uses session.make_own except [session.play_on, session.replay]
 
@@ -48,7 +49,7 @@ claim before session.resume(setup, story) {
   session.loses_kept_move(setup, story) returned false or dialog.confirm returned true
 }
 
-type Action = hint | undo | first | back | forward | last | new_game | help
+type Action = hint | undo | first | back | forward | last | change_rival | new_game | help
 type Popup = new_game | help
 
 live commands: List<Command<Action>> = [
@@ -58,6 +59,7 @@ live commands: List<Command<Action>> = [
   Command { id: Action.back, label: "Back a moment", keys: "," },
   Command { id: Action.forward, label: "Forward a moment", keys: "." },
   Command { id: Action.last, label: "Last moment", keys: "end" },
+  Command { id: Action.change_rival, label: "Change rival", keys: "r" },
   Command { id: Action.new_game, label: "New game", keys: "n" },
   Command { id: Action.help, label: "How to play", keys: "?" },
 ]
@@ -75,6 +77,7 @@ fn run(chosen: Action) {
     :back => session.show(session.moment - 1)
     :forward => session.show(session.moment + 1)
     :last => session.show(session.last_moment)
+    :change_rival => session.set_choosing_rival(true)
     :new_game => @popup = :new_game
     :help => @popup = :help
   }
@@ -113,6 +116,7 @@ view Page() {
       }
       <section class="chart" aria-label="Cascades"><Chart/></section>
     </aside>
+    if session.is_choosing_rival { <ChangeRival/> }
     if @popup is some(:new_game) { <NewGame on.close={@popup = none}/> }
     if @popup is some(:help) {
       <Help on.close={@popup = none}><shortcuts.Sheet commands={@commands}/></Help>

@@ -53,6 +53,15 @@ pub fn start_game(tab: BrowserTab, cluster: Int, rival: Str) {
   tab.click("Start")
 }
 
+// The rival is given by her title, as in "Keen scout".
+pub fn change_to(tab: BrowserTab, rival: Str) {
+  tab.click("Change rival")
+  tab.click(rival)
+
+  // The dialog leaves the pointer over a bee, whom the advice would describe.
+  tab.hover(css("h1"))
+}
+
 // The bees that match the end of a selector, such as ".choice" or " .resting".
 pub fn bees_with(tab: BrowserTab, selector: Str) -> List<Int> {
   List.filled_by(bee_count, id => id).filter(id => tab.count(css("#bee-{id}{selector}")) > 0)

@@ -23,11 +23,13 @@ pub var history = @shared?.story else kept.open(@chosen)
 // The earlier moment that's on show, counting from 0. It's none at the game's last moment.
 var looking_back: Size? = none
 
-// One showing of a position. Undo, looking back or a new game can bring a position back, but never
-// an occasion.
+// One showing of a position. Undo, looking back, a change of rival or a new game can bring a
+// position back, but never an occasion.
 pub type Occasion { rewinds: Int, moments: Size }
 
 var rewinds = 0
+
+pub var is_choosing_rival = false
 
 pub live occasion = Occasion { rewinds: @rewinds, moments: @history.moments.size }
 
@@ -43,6 +45,7 @@ pub live is_playing = @looking_back is none and @shared is none
 pub live is_persons_turn = @chosen.rival.awaits_person(@now)
 pub live can_undo = @is_playing and @history.last_choice(@chosen.rival) is not none
 pub live can_play_on = not @is_playing and @is_persons_turn
+pub live can_change_rival = @is_playing and not @now.is_over()
 
 // The bees to whom a person could send a scout, at the moment that's on show.
 pub live choices: List<BeeId> = if @is_persons_turn { @now.moves() } else { [] }
@@ -139,6 +142,15 @@ fn loses_kept_move(setup: Setup, story: Story) -> Bool {
   @shared is not none and not story.carries_on(kept.open(setup))
 }
 
+pub fn set_choosing_rival(is_open: Bool) { @is_choosing_rival = is_open and @can_change_rival }
+
+// Hands the Tower's scout to another rival, and the game goes on from where it is.
+pub fn change_rival(rival: Rival) {
+  @is_choosing_rival = false
+  if rival == @chosen.rival or not @can_change_rival { return }
+  take_up(Setup { seed: @chosen.seed, rival }, @history)
+}
+
 // Shows one of the game's moments, if it has that one.
 pub fn show(wanted: Int) {
   claim identical(@history, old @history) and @chosen == old @chosen and save never called
@@ -173,7 +185,8 @@ pub fn undo() {
 }
 
 task take_other_turns {
-  run while @is_playing and not @is_persons_turn and not @now.is_over()
+  // A beat is too short for choosing a rival, so the game waits for that.
+  run while @is_playing and not @is_persons_turn and not @now.is_over() and not @is_choosing_rival
   restart on @now
 
   await sleep(beat)

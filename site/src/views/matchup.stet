@@ -7,5 +7,8 @@ pub view Matchup() {
     <p id="matchup" role="status">
       <b>"Cluster {session.chosen.seed}"</b>" against "<b>{words.opponent(session.chosen.rival)}</b>
     </p>
+    <button disabled={not session.can_change_rival} on.click={session.set_choosing_rival(true)}>
+      "Change rival"
+    </button>
   </div>
 }

@@ -4,7 +4,7 @@ import ../deal { Seed, seed_count }
 import ../session
 import ../setup { Rival, Setup }
 
-table blurb(rival: Rival) -> Str {
+pub table blurb(rival: Rival) -> Str {
   :drowsy  => "Often misses her best move."
   :keen    => "Times her cascades, but doesn't expect your reply."
   :cunning => "Thinks three moves ahead."
