@@ -29,7 +29,7 @@ claim never uses Story.play except [session.play, session.move_rival, Saved.resu
 claim never uses Story.respond except [session.move_swarm, Saved.resume]
 claim never uses Story.take_back except [session.undo]
 claim never uses Story.new except [session.start, Saved.resume]
-claim never uses session.take_up except [session.start, session.resume, session.change_rival]
+claim never uses session.take_up except [session.start, session.resume, session.hand_over]
 claim never uses session.resume except [session.make_own]
 claim never uses session.make_own except [session.play_on, session.replay]
 

@@ -8,6 +8,7 @@ import ./link { Reading }
 import ./planner
 import ./setup { Rival, Setup }
 import ./story { Story }
+import ./words
 
 // Each step is left on show for this long, so that people can follow it.
 const beat = 800ms
@@ -136,17 +137,35 @@ action make_own(take story: Story) {
 // It's apart from `start` so that app.stet can claim when it's called.
 fn resume(take setup: Setup, take story: Story) { take_up(setup, story) }
 
-// Whether a shared game would cost the player a move of her own. Her kept game is read afresh,
-// since another tab may have changed it.
+// Whether a shared game, or one against another rival, would cost the player a move that's kept
+// for this setup. That game is read afresh, since another tab may have changed it.
 fn loses_kept_move(setup: Setup, story: Story) -> Bool {
-  @shared is not none and not story.carries_on(kept.open(setup))
+  (@shared is not none or setup != @chosen) and not story.carries_on(kept.open(setup))
 }
 
 pub fn set_choosing_rival(is_open: Bool) { @is_choosing_rival = is_open and @can_change_rival }
 
-// Hands the Tower's scout to another rival, and the game goes on from where it is.
-pub fn change_rival(rival: Rival) {
+// Only one game is kept for each cluster and rival, so this asks before it replaces hers.
+pub action change_rival(rival: Rival) {
+  skip if running
+
   @is_choosing_rival = false
+  if loses_kept_move(Setup { seed: @chosen.seed, rival }, @history) {
+    is_agreed = await dialog.confirm(
+      "Replace your other game?",
+      detail: "You already have a game on this cluster against {words.opponent(rival)}. This one would take its place, and some or all of its moves would be lost.",
+      accept: "Replace it",
+      decline: "Keep both as they are",
+      is_destructive: true,
+    )
+    if not is_agreed { return }
+  }
+
+  hand_over(rival)
+}
+
+// Gives the Tower's scout to another rival, and the game goes on from where it is.
+fn hand_over(rival: Rival) {
   if rival == @chosen.rival or not @can_change_rival { return }
   take_up(Setup { seed: @chosen.seed, rival }, @history)
 }
@@ -186,7 +205,10 @@ pub fn undo() {
 
 task take_other_turns {
   // A beat is too short for choosing a rival, so the game waits for that.
-  run while @is_playing and not @is_persons_turn and not @now.is_over() and not @is_choosing_rival
+  run while @is_playing
+    and not @is_persons_turn
+    and not @now.is_over()
+    and not (@is_choosing_rival or change_rival.running)
   restart on @now
 
   await sleep(beat)

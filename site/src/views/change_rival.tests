@@ -1,8 +1,11 @@
+import json
+import random
 import test_tabs { BrowserTab, css, open_tab, wait }
 import ../playing {
-  all_kept, bee, change_to, game_a_moves, go_to, id_of, moment_of, oak_victory, open_after,
-  open_against, open_saved, open_shared, play_out, text_of,
+  all_kept, bee, bees_with, change_to, game_a_moves, go_to, id_of, moment_of, oak_victory,
+  open_after, open_against, open_saved, open_shared, play_out, text_of,
 }
+import ../saved { Saved }
 
 with test_tabs
 
@@ -132,6 +135,7 @@ test "a friend who takes over from a thinking computer is waited for" {
 }
 
 test "the computer waits while a rival is chosen, and goes on if none is" {
+  set_time_limit(120s)
   tab = open_tab("/?cluster=10&rival=cunning")
   tab.click(bee(id_of("Bryony")))
   tab.click("Change rival")
@@ -219,4 +223,108 @@ test "a tap while the computer was thinking isn't the first tap of the friend wh
   for target in ["Change rival", "A friend"] { tab.tap(target) }
   tab.tap(bee(id_of("Pansy")))
   expect moment_of(tab) == "Moment 2 of 2 | 1 | 0" and tab.is_visible("Tap her to go.")
+}
+
+const question = "Replace your other game?"
+
+test "the game is kept for the new rival and is the latest, and the old rival's stays as it was" {
+  tab = open_game_a()
+  change_to(tab, "Keen scout")
+  expect open_tab("/").address() == "/?cluster=1&rival=keen"
+  tab.click("Undo")
+  expect moment_of(open_against("keen")) == "Moment 7 of 7 | 4 | 4"
+  expect moment_of(open_against("friend")) == "Moment 11 of 11 | 7 | 8"
+}
+
+test "it asks exactly when a move that's kept for the new rival would be lost" {
+  set_time_limit(3m)
+  (hers, should_ask) = each(
+    ("", false),
+    ("Acacia Borage Dahlia", false),
+    ("Acacia Borage Dahlia Fennel Freesia Clover Camellia", false),
+    ("Acacia Borage Dahlia Fennel Freesia Clover Camellia Laurel", true),
+    ("Acacia Borage Borage", true),
+    ("Holly", true),
+  )
+
+  // The other game is played in another tab, even as the dialog is open.
+  tab = open_saved(1, "keen", oak_victory[..7])
+  tab.click("Change rival")
+  other = open_saved(1, "friend", hers.words().list().map(name => id_of(name)))
+  tab.click("A friend")
+  expect tab.is_visible(question) == should_ask
+  if should_ask { tab.click("Replace it") }
+  expect text_of(tab, "#matchup") == "Cluster 1 against a friend"
+  other.reload()
+  expect moment_of(other) == "Moment 11 of 11 | 7 | 8"
+}
+
+test "the game waits for the answer, and after a no, it goes on against the same rival" {
+  _ = open_saved(10, "friend", [id_of("Holly")])
+  tab = open_tab("/?cluster=10&rival=cunning")
+  tab.press_in(bee(id_of("Bryony")), "enter")
+  before = all_kept(tab)
+  tab.press_in("Change rival", "enter")
+  tab.press_in("A friend", "enter")
+  wait(10s)
+  expect tab.is_visible(question)
+  if each(true, false) { tab.click("Keep both as they are") } else { tab.press("escape") }
+  expect all_kept(tab) == before and tab.address() == "/?cluster=10&rival=cunning"
+  expect tab.is_focused("Change rival") and moment_of(tab) == "Moment 2 of 2 | 1 | 0"
+  wait(1s)
+  expect text_of(tab, "#matchup, #cause")
+    == "Cluster 10 against the cunning scout | The Tower's scout danced for Crocus."
+}
+
+test "the same rival asks nothing, even if another tab has replaced her kept game" {
+  tab = open_game_a()
+  before = all_kept(open_saved(1, "friend", [id_of("Holly")]))
+  change_to(tab, "A friend")
+  expect not tab.is_visible(question) and all_kept(tab) == before
+}
+
+fn kept_moves(tab: BrowserTab, rival: Rival) -> List<Int> {
+  text = tab.stored(:local, "game/1/{rival.name}") else return []
+  json.decode<Saved>(text).targets
+}
+
+test "as two tabs play and change rivals, no moment changes and no kept move goes without a yes" {
+  set_time_limit(5m)
+  tabs = ["friend", "keen"].map(rival => open_against(rival))
+  var rng = random.new(1), changes = 0, questions = 0
+  for _ in 0..40 {
+    tab = tabs[rng.below(tabs.size)]
+    choices = bees_with(tab, ".choice")
+    if not choices.is_empty() { tab.press_in(bee(choices[rng.below(choices.size)]), "enter") }
+    wait(500ms * rng.below(4))
+    if tab.is_disabled("Change rival") or (rng.below(4) == 0 and tab.is_enabled("Undo")) {
+      tab.press("u")
+    }
+
+    (rival, is_willing) = (Rival.all[rng.below(Rival.all.size)], rng.below(2) == 0)
+    game = (copied_moves(tab), moment_of(tab))
+    (address, before) = (tab.address(), Rival.all.map(one => kept_moves(tab, one)))
+    tab.press("r")
+    tab.press_in(rival.title, "enter")
+    is_asked = tab.is_visible(question)
+    if is_asked {
+      tab.press_in(if is_willing { "Replace it" } else { "Keep both as they are" }, "enter")
+    }
+
+    for one in Rival.all {
+      (earlier, later) = (before[Int(one)], kept_moves(tab, one))
+      if one != rival or (is_asked and not is_willing) { expect later == earlier }
+      if not is_asked {
+        expect later.size >= earlier.size and later[..earlier.size] == earlier
+      }
+    }
+
+    expect tab.address()
+      == if is_asked and not is_willing { address } else { "/?cluster=1&rival={rival.name}" }
+    expect (copied_moves(tab), moment_of(tab)) == game
+    changes += Int(tab.address() != address)
+    questions += Int(is_asked)
+  }
+
+  expect changes >= 10 and questions >= 5
 }
