@@ -112,6 +112,14 @@ test "the help explains looking back, the last chance and sharing, and lists the
   )
 }
 
+test "the help explains changing the rival, and lists its key" {
+  tab = open_for_two()
+  tab.click("How to play")
+  expect tab.is_visible("Change your rival")
+  tab.click(css("summary"))
+  expect text_of(tab, ".shortcuts").contains("Change rival")
+}
+
 test "on a phone, the cluster and both head counts fit on the screen" {
   tab = open_against("keen")
   tab.resize(390, 800)

@@ -57,7 +57,13 @@ pub view Help(on.close, children: view()) {
     <p>
       "The scouts take turns to go first, so you'll often move twice running. If both sites reach the quorum together, the larger wins, and a dead heat plays on. Night falls after round {last_round}, and that's a draw."
     </p>
-    <ul>
+    <ul class="topics">
+      <li>
+        <h3>"Change your rival"</h3>
+        <p>
+          "The top of the board names your cluster and your rival. While you're playing, “Change rival” hands the Tower's scout to another scout or a friend, and the game goes on as if she'd made all of the Tower's moves. If that would cost you moves of another game against her on this cluster, you're asked first."
+        </p>
+      </li>
       <li>
         <h3>"Look back"</h3>
         <p>
