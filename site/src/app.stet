@@ -29,7 +29,7 @@ claim never uses Story.play except [session.play, session.move_rival, Saved.resu
 claim never uses Story.respond except [session.move_swarm, Saved.resume]
 claim never uses Story.take_back except [session.undo]
 claim never uses Story.new except [session.start, Saved.resume]
-claim never uses session.take_up except [session.start, session.resume, session.hand_over]
+claim never uses session.take_up except [session.start, session.resume]
 claim never uses session.resume except [session.make_own]
 claim never uses session.make_own except [session.play_on, session.replay]
 
@@ -42,11 +42,19 @@ claim never uses session.save except [
   session.play,
   session.undo,
   session.move_rival,
+  session.go_on_against,
 ]
 
 // A shared game never takes the place of a kept move unless the player agrees.
 claim before session.resume(setup, story) {
   session.loses_kept_move(setup, story) returned false or dialog.confirm returned true
+}
+
+// Nor does a game whose rival is changed.
+claim never uses session.hand_over except [session.go_on_against]
+
+claim before session.go_on_against(_) {
+  session.loses_kept_move returned false or dialog.confirm returned true
 }
 
 type Action = hint | undo | first | back | forward | last | change_rival | new_game | help

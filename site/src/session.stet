@@ -143,7 +143,11 @@ fn loses_kept_move(setup: Setup, story: Story) -> Bool {
   (@shared is not none or setup != @chosen) and not story.carries_on(kept.open(setup))
 }
 
-pub fn set_choosing_rival(is_open: Bool) { @is_choosing_rival = is_open and @can_change_rival }
+pub fn set_choosing_rival(is_open: Bool) {
+  claim identical(@history, old @history) and @chosen == old @chosen
+
+  @is_choosing_rival = is_open and @can_change_rival
+}
 
 // Only one game is kept for each cluster and rival, so this asks before it replaces hers.
 pub action change_rival(rival: Rival) {
@@ -161,13 +165,39 @@ pub action change_rival(rival: Rival) {
     if not is_agreed { return }
   }
 
-  hand_over(rival)
+  go_on_against(rival)
 }
 
-// Gives the Tower's scout to another rival, and the game goes on from where it is.
-fn hand_over(rival: Rival) {
-  if rival == @chosen.rival or not @can_change_rival { return }
-  take_up(Setup { seed: @chosen.seed, rival }, @history)
+// Makes the game on the page this rival's, and keeps it as hers.
+fn go_on_against(rival: Rival) {
+  claim before hand_over(given) { given == rival }
+  claim hand_over called and (save called) == (hand_over returned true)
+  claim before kept.keep(setup, story) {
+    story == old @history and setup.seed == old @chosen.seed and setup.rival == rival
+  }
+
+  if not hand_over(rival) { return }
+  save()
+  show_in_address()
+}
+
+// Gives the Tower's scout to another rival. It uses no port, so that the vars can be claimed.
+fn hand_over(rival: Rival) -> Bool {
+  spec is_in_play =
+    old @looking_back is none and old @shared is none and old @history.now().outcome() is none
+
+  // No moment is added, dropped or altered, and the same one stays on show.
+  claim identical(@history, old @history) and @looking_back == old @looking_back
+  claim @chosen.seed == old @chosen.seed and identical(@shared, old @shared)
+
+  // She takes over exactly when she's another rival, and the game is being played.
+  claim result == (is_in_play and rival != old @chosen.rival)
+  claim @chosen.rival == if result { rival } else { old @chosen.rival }
+
+  if rival == @chosen.rival or not @can_change_rival { return false }
+  @chosen.rival = rival
+  @rewinds += 1
+  true
 }
 
 // Shows one of the game's moments, if it has that one.
