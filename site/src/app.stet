@@ -112,7 +112,7 @@ view Page() {
       <h1>"The Swarm Makes Up Its Mind"</h1>
       <Toolbar/>
     </header>
-    <div class="scene"><Matchup/><Board/></div>
+    <div class="scene"><Board/><Matchup/></div>
     <Moments/>
     <aside>
       <section aria-label="The turn"><Turn/></section>
