@@ -1,6 +1,9 @@
 // Steps and questions that the page tests share.
+import json
 import test_tabs { BrowserTab, css, open_tab, wait }
 import ./cluster { bee_count }
+import ./saved { Saved }
+import ./setup { Rival }
 import ./words
 
 // Opens cluster 1 for two players. On its left edge are two linked pairs of bees who each need one
@@ -87,6 +90,12 @@ pub fn go_to(tab: BrowserTab, moment: Int) {
 // Everything that the browser keeps for the page.
 pub fn all_kept(tab: BrowserTab) -> List<(Text, Text?)> {
   tab.stored_keys(:local).sorted().map(key => (key, tab.stored(:local, key)))
+}
+
+// The moves that are kept for a rival on cluster 1.
+pub fn kept_moves(tab: BrowserTab, rival: Rival) -> List<Int> {
+  text = tab.stored(:local, "game/1/{rival.name}") else return []
+  json.decode<Saved>(text).targets
 }
 
 // The moves of `oak_victory` as a link has them, and the first seven of those.

@@ -1,11 +1,9 @@
-import json
 import random
 import test_tabs { BrowserTab, css, open_tab, wait }
 import ../playing {
-  all_kept, bee, bees_with, change_to, game_a_moves, go_to, id_of, moment_of, oak_victory,
-  open_after, open_against, open_saved, open_shared, play_out, text_of,
+  all_kept, bee, bees_with, change_to, game_a_moves, go_to, id_of, kept_moves, moment_of,
+  oak_victory, open_after, open_against, open_saved, open_shared, play_out, text_of,
 }
-import ../saved { Saved }
 
 with test_tabs
 
@@ -281,11 +279,6 @@ test "the same rival asks nothing, even if another tab has replaced her kept gam
   before = all_kept(open_saved(1, "friend", [id_of("Holly")]))
   change_to(tab, "A friend")
   expect not tab.is_visible(question) and all_kept(tab) == before
-}
-
-fn kept_moves(tab: BrowserTab, rival: Rival) -> List<Int> {
-  text = tab.stored(:local, "game/1/{rival.name}") else return []
-  json.decode<Saved>(text).targets
 }
 
 test "as two tabs play and change rivals, no moment changes and no kept move goes without a yes" {
