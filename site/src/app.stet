@@ -45,6 +45,10 @@ claim never uses session.save except [
   session.go_on_against,
 ]
 
+// A game that was already on the page is only stored once it's found to be up to date.
+claim before session.resume(_, _) { session.is_out_of_date returned false }
+claim before session.go_on_against(_) { session.is_out_of_date returned false }
+
 // A shared game never takes the place of a kept move unless the player agrees.
 claim before session.resume(setup, story) {
   session.loses_kept_move(setup, story) returned false or dialog.confirm returned true

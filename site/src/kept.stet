@@ -31,15 +31,16 @@ pub fn has(chosen: Setup) -> Bool {
   Storage.get(:local, key_of(chosen)) is not none or @sole_game.value.setup == chosen
 }
 
-// The game that's kept for this setup, or else a fresh one.
-pub fn open(chosen: Setup) -> Story {
-  found = match Storage.get(:local, key_of(chosen)) {
+// What's stored for this setup, which is far quicker to read than to resume.
+pub fn stored(chosen: Setup) -> Saved {
+  match Storage.get(:local, key_of(chosen)) {
     some(text) => json.try_decode<Saved>(text) else Saved {}
     none => @sole_game.value
   }
-
-  found.resume(chosen)
 }
+
+// The game that's kept for this setup, or else a fresh one.
+pub fn open(chosen: Setup) -> Story { stored(chosen).resume(chosen) }
 
 pub fn keep(chosen: Setup, history: Story) {
   // No other game's key is ever written.

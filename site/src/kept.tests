@@ -94,14 +94,14 @@ test "a finished game opens as it ended, and Replay starts it afresh" {
   expect counts(open_tab("/")) == "0 | 0"
 }
 
-test "two tabs on one setup go their own ways, and the one that changed last is kept" {
+test "two tabs on one setup play the same game" {
   (first, second) = (open_for_two(), open_for_two())
   first.press_in(bee(holly), "enter")
-  second.press_in(bee(13), "enter")
-  expect bees_with(open_for_two(), " .dancing") == [13]
-  first.press_in(bee(12), "enter")
-  expect bees_with(first, " .dancing") == [12, holly] and bees_with(second, " .dancing") == [13]
-  expect bees_with(open_for_two(), " .dancing.tower") == [12]
+  expect bees_with(second, " .dancing") == [holly]
+  second.press_in(bee(12), "enter")
+  for tab in [first, second, open_for_two()] {
+    expect bees_with(tab, " .dancing.tower") == [12] and bees_with(tab, " .dancing.oak").has(holly)
+  }
 }
 
 test "rivals who move in three tabs at the same moment each have their moves kept" {

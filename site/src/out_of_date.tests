@@ -107,3 +107,61 @@ test "as a player goes between three tabs of one game, only an Undo there takes 
 
   expect moves >= 15
 }
+
+test "a page that missed a change catches up when it's shown, and its computer then moves" {
+  tab = open_against("keen")
+  tab.hide()
+  keep_unheard(tab, :keen, [21])
+  tab.show()
+  expect moment_of(tab) == "Moment 2 of 2 | 1 | 0"
+  wait(5s)
+  expect moment_of(tab) == "Moment 5 of 5 | 2 | 3" and says_caught_up(tab)
+}
+
+test "a hidden tab's computer doesn't move in a game that's waiting in another" {
+  open_against("keen").hide()
+  tab = open_against("keen")
+  tab.press_in(bee(21), "enter")
+  tab.press(",")
+  wait(10s)
+  expect moment_of(tab) == "Moment 1 of 2 | 0 | 0" and kept_moves(tab, :keen) == [21]
+}
+
+test "a yes doesn't hand over a game that went out of date while the page was asking" {
+  _ = open_saved(1, "friend", [21])
+  tab = open_saved(1, "keen", oak_victory[..4])
+  for target in ["Change rival", "A friend"] { tab.press_in(target, "enter") }
+  keep_unheard(tab, :keen, oak_victory[..7])
+  before = all_kept(tab)
+  tab.press_in("Replace it", "enter")
+  expect all_kept(tab) == before and moment_of(tab) == "Moment 11 of 11 | 7 | 8"
+}
+
+test "no rival is offered for a game that has ended elsewhere" {
+  tab = open_saved(1, "friend", oak_victory[..7])
+  tab.press("r")
+  expect tab.count(css("#rivals")) == 1
+  _ = open_saved(1, "friend", oak_victory)
+  expect tab.count(css("#rivals")) == 0 and says_caught_up(tab)
+}
+
+test "a shared game doesn't catch up, and nor does another cluster's or rival's" {
+  address = each("1&rival=friend&moves=", "2&rival=friend", "1&rival=keen")
+  tab = open_tab("/?cluster={address}")
+  open_for_two().press_in(bee(21), "enter")
+  wait(1s)
+  expect moment_of(tab) == "Moment 1 of 1 | 0 | 0" and not says_caught_up(tab)
+}
+
+test "moves that the browser didn't keep, or has since erased, stay on the page" {
+  tab = open_saved(1, "friend", oak_victory[..2])
+  is_full = each(true, false)
+  tab.set_storage_full(is_full)
+  tab.press_in(bee(oak_victory[2]), "enter")
+  if not is_full { tab.store(:local, "game/1/friend", none) }
+  tab.hide()
+  tab.show()
+  tab.set_storage_full(false)
+  tab.press_in(bee(oak_victory[3]), "enter")
+  expect kept_moves(tab, :friend) == oak_victory[..4] and not says_caught_up(tab)
+}

@@ -18,21 +18,28 @@ pub var chosen = setup_in_address() else kept.latest() else surprise(:drowsy)
 // The game that came in the address, until it's made the player's own or another is started.
 pub var shared = shared_in_address()
 
-// What's kept is only loaded as the page opens, so each tab goes on with its own game.
-pub var history = @shared?.story else kept.open(@chosen)
+// What was stored for this game when the page last loaded or saved it. That's not the game on the
+// page if the browser wouldn't keep a change.
+var last_stored = kept.stored(@chosen)
+
+pub var history = @shared?.story else @last_stored.resume(@chosen)
 
 // The earlier moment that's on show, counting from 0. It's none at the game's last moment.
 var looking_back: Size? = none
 
-// One showing of a position. Undo, looking back, a change of rival or a new game can bring a
-// position back, but never an occasion.
+// One showing of a position. Undo, looking back, catching up, a change of rival or a new game can
+// bring a position back, but never an occasion.
 pub type Occasion { rewinds: Int, moments: Size }
 
 var rewinds = 0
 
+// When the page last took in a change that was made elsewhere, unless a person has moved since.
+var caught_up: Occasion? = none
+
 pub var is_choosing_rival = false
 
 pub live occasion = Occasion { rewinds: @rewinds, moments: @history.moments.size }
+pub live has_caught_up = @caught_up?.rewinds == @rewinds
 
 // The game as far as the moment that's on show. The page draws this, and not the whole history.
 pub live shown = if @looking_back is some(earlier) { @history.up_to(earlier) } else { @history }
@@ -79,6 +86,37 @@ task name_the_opened_game {
   if setup_in_address() is none { show_in_address() }
 }
 
+// Whether another page has changed the kept game since this one loaded or saved it.
+fn is_out_of_date() -> Bool {
+  @shared is none and kept.has(@chosen) and kept.stored(@chosen) != @last_stored
+}
+
+// Shows the kept game if the page's is out of date, and returns whether it was. Whatever was about
+// to be done to the old game is then dropped. It replays the kept moves, so its callers' claims
+// about `Story.play` are for a page that's up to date.
+fn catch_up() -> Bool {
+  claim result == (is_out_of_date returned true)
+  claim never uses Storage.set
+
+  if not is_out_of_date() { return false }
+  @last_stored = kept.stored(@chosen)
+  @history = @last_stored.resume(@chosen)
+  @looking_back = none
+  @rewinds += 1
+  @caught_up = @occasion
+  set_choosing_rival(@is_choosing_rival)
+  true
+}
+
+// A hidden page stays behind, or its computer would move in a game that's being played elsewhere.
+task catch_up_when_seen {
+  loop {
+    // A page that the Back button brings back, or that was frozen, has missed the "storage" events.
+    await Window.wait_for(["storage", "pageshow", "visibilitychange", "focus"])
+    if Window.is_visible() { _ = catch_up() }
+  }
+}
+
 fn save() {
   // Nothing is kept while looking back, or through a shared game.
   proved require @looking_back is none and @shared is none
@@ -86,6 +124,7 @@ fn save() {
   claim kept.keep called
 
   kept.keep(@chosen, @history)
+  @last_stored = kept.stored(@chosen)
 }
 
 // Makes this the game that's being played, and keeps it.
@@ -119,6 +158,7 @@ pub fn replay() { make_own(@history.up_to(0)) }
 action make_own(take story: Story) {
   skip if running
 
+  if catch_up() { return }
   setup = @chosen
   if loses_kept_move(setup, story) {
     is_agreed = await dialog.confirm(
@@ -154,6 +194,7 @@ pub action change_rival(rival: Rival) {
   skip if running
 
   @is_choosing_rival = false
+  if catch_up() { return }
   if loses_kept_move(Setup { seed: @chosen.seed, rival }, @history) {
     is_agreed = await dialog.confirm(
       "Replace your other game?",
@@ -162,7 +203,7 @@ pub action change_rival(rival: Rival) {
       decline: "Keep both as they are",
       is_destructive: true,
     )
-    if not is_agreed { return }
+    if not is_agreed or catch_up() { return }
   }
 
   go_on_against(rival)
@@ -214,20 +255,29 @@ pub fn play(target: BeeId) {
   spec rival = old @chosen.rival
 
   // A person only moves her own scout, once, and to the bee that she chose.
-  claim before Story.play(story, played) { rival.awaits_person(story.now()) and played == target }
-  claim Story.play.calls.size == Int(old @is_playing and rival.awaits_person(old @history.now()))
-  claim after Story.play(_, _) returned true { save called }
+  claim before Story.play(story, played) {
+    is_out_of_date returned true or (rival.awaits_person(story.now()) and played == target)
+  }
+
+  claim is_out_of_date returned true
+    or Story.play.calls.size == Int(old @is_playing and rival.awaits_person(old @history.now()))
+  claim is_out_of_date returned true or (save called) == (Story.play returned true)
+  claim before save() { is_out_of_date returned false }
   claim old @is_playing or identical(@history, old @history)
 
-  if @is_playing and @is_persons_turn and @history.play(target) { save() }
+  if not @is_playing or not @is_persons_turn or catch_up() { return }
+  if not @history.play(target) { return }
+  @caught_up = none
+  save()
 }
 
 pub fn undo() {
   claim before Story.take_back(_, rival) { rival == old @chosen.rival }
-  claim (save called) == old @can_undo
+  claim (save called) == (old @can_undo and not (is_out_of_date returned true))
+  claim before save() { is_out_of_date returned false }
   claim old @is_playing or identical(@history, old @history)
 
-  if not @can_undo { return }
+  if not @can_undo or catch_up() { return }
   @history.take_back(@chosen.rival)
   @rewinds += 1
   save()
@@ -239,9 +289,11 @@ task take_other_turns {
     and not @is_persons_turn
     and not @now.is_over()
     and not (@is_choosing_rival or change_rival.running)
-  restart on @now
+  restart on @now, @caught_up
 
-  await sleep(beat)
+  // The page that changed the game may still be open beside this one, and needs up to two beats to
+  // make the computer's next move. This one only takes over if that doesn't come.
+  await sleep(if @caught_up == @occasion { beat * 3 } else { beat })
   if @history.awaits_swarm() { move_swarm() } else { move_rival() }
 }
 
@@ -254,7 +306,8 @@ fn move_swarm() {
 fn move_rival() {
   // The computer never moves for a person.
   claim before Story.play(story, _) {
-    story.now().mover() is some(:tower) and old @chosen.rival != :friend
+    is_out_of_date returned true
+      or (story.now().mover() is some(:tower) and old @chosen.rival != :friend)
   }
 
   // On its own turn, it makes the move that the search chose, at the chosen rival's strength.
@@ -262,17 +315,21 @@ fn move_rival() {
     position == old @history.now() and some(skill) == old @chosen.rival.skill
   }
 
-  claim before Story.play(_, target) { planner.choose returned some(target) }
+  claim before Story.play(_, target) {
+    is_out_of_date returned true or planner.choose returned some(target)
+  }
+
   claim if old @is_playing
       and old @history.now().mover() is some(:tower)
       and old @chosen.rival != :friend {
-    Story.play returned true
+    is_out_of_date returned true or Story.play returned true
   }
 
-  claim after Story.play(_, _) returned true { save called }
+  claim is_out_of_date returned true or (save called) == (Story.play returned true)
+  claim before save() { is_out_of_date returned false }
   claim old @is_playing or identical(@history, old @history)
 
-  if @is_persons_turn or not @is_playing { return }
+  if @is_persons_turn or not @is_playing or catch_up() { return }
   skill = @chosen.rival.skill else return
   target = planner.choose(@now, skill, seed: @chosen.seed * @now.round) else return
   if @history.play(target) { save() }

@@ -5,8 +5,8 @@ li + li::before { content: "›"; position: absolute; left: -0.7rem; color: var(
 li[aria-current="step"] { border-color: transparent; background: var(--site, #d9c7a6); color: #21150e }
 #headline { margin: 0; font: 700 1.3rem/1.25 var(--font-heading) }
 
-#shared, #holding { margin: 0; padding: 0.25rem 0.6rem; border-radius: 8px; font-size: 0.9rem; line-height: 1.4 }
-#shared { background: var(--paper) }
+#shared, #caught-up, #holding { margin: 0; padding: 0.25rem 0.6rem; border-radius: 8px; font-size: 0.9rem; line-height: 1.4 }
+#shared, #caught-up { background: var(--paper) }
 #holding { background: var(--marked); color: #21150e }
 
 /* This has room for its longest text, so that nothing jumps as the pointer moves. */

@@ -27,6 +27,11 @@ pub view Turn() {
       if not reading.is_whole { " The rest of its moves couldn't be read." }
     </p>
   }
+  if session.has_caught_up {
+    <p id="caught-up" role="status">
+      <b>"This page has caught up."</b>" Your game was changed in another tab or page."
+    </p>
+  }
   if not session.now.is_over() {
     <div class="round">
       <span id="round">"Round {session.now.round} of {last_round}"</span>
