@@ -293,3 +293,43 @@ test "whatever came before, a hint by keyboard plays nobody, and Enter then take
     wait(1s)
   }
 }
+
+fn is_unplayed(tab: BrowserTab) -> Bool { text_of(tab, "#moment") == "Moment 1 of 1" }
+
+test "a key's bee stays previewed when the page scrolls under a resting mouse" {
+  tab = open_for_two()
+  tab.resize(each(960, 600), 1000)
+  tab.scroll_by(bee(id_of("Erica")), 0.0, 2000.0)
+  wait(1s)
+  tab.press("h")
+  wait(1s)
+  expect text_of(tab, "#deed") == "Hint: Dance for Daisy."
+  tab.press("enter")
+  expect text_of(tab, "#last-move") == "The Oak's scout danced for Daisy."
+}
+
+test "a key's bee outlasts a dialog but not a move of the mouse, and Enter then only previews her" {
+  tab = open_for_two()
+  tab.resize(1280, 800)
+  tab.hover(bee(id_of("Erica")))
+  for key in ["h", "?", "escape"] { tab.press(key) }
+  wait(1s)
+  expect text_of(tab, "#deed") == "Hint: Dance for Daisy."
+  tab.hover(bee(id_of("Acacia")))
+  expect text_of(tab, "#deed") == "Dance for Acacia."
+  tab.press("enter")
+  expect is_unplayed(tab) and text_of(tab, "#deed") == "Hint: Dance for Daisy."
+  tab.press("enter")
+  expect text_of(tab, "#last-move") == "The Oak's scout danced for Daisy."
+}
+
+test "Space doesn't play the bee who was last clicked once the mouse has left her" {
+  tab = open_against("keen")
+  tab.click(bee(id_of("Holly")))
+  wait(5s)
+  tab.hover(each(bee(id_of("Erica")), css("h1")))
+  tab.press("space")
+  expect text_of(tab, "#moment, .tally b, #deed") == "Moment 5 of 5 | 2 | 3 | Keep Holly dancing."
+  tab.click(bee(id_of("Erica")))
+  expect text_of(tab, "#last-move") == "The Oak's scout danced for Erica."
+}
