@@ -1,7 +1,9 @@
 import random
 import test_tabs { BrowserTab, css, open_tab, wait }
 import ./cluster { bee_count }
-import ./playing { bee, bees_with, id_of, open_against, open_for_two, play_out, text_of }
+import ./playing {
+  bee, bees_with, id_of, kept_moves, open_against, open_for_two, play_out, text_of,
+}
 import ./words
 
 with test_tabs
@@ -332,4 +334,60 @@ test "Space doesn't play the bee who was last clicked once the mouse has left he
   expect text_of(tab, "#moment, .tally b, #deed") == "Moment 5 of 5 | 2 | 3 | Keep Holly dancing."
   tab.click(bee(id_of("Erica")))
   expect text_of(tab, "#last-move") == "The Oak's scout danced for Erica."
+}
+
+fn previewed_bee(tab: BrowserTab) -> Int? {
+  words_said = text_of(tab, "#deed").replace(".", "").replace(",", "").words().list()
+  words_said.filter_map(word => words.bee_named(word)).first().map(id => Int(id))
+}
+
+test "whatever came before, a key plays only the previewed bee, and keeps the one it reached" {
+  set_time_limit(5m)
+  tab = open_for_two()
+
+  // The board is taller than this window, so keys scroll it under the mouse.
+  tab.resize(700, 500)
+  var rng = random.new(1), by_key: Text? = none, plays = 0, refusals = 0
+  for _ in 0..100 {
+    if tab.is_disabled("Hint") { tab.press("u") }
+    (focus, shown) = (focused_bee(tab), previewed_bee(tab))
+    earlier = kept_moves(tab, :friend)
+    match rng.below(10) {
+      0..=2 => {
+        choices = bees_with(tab, ".choice")
+        other = bee(choices[rng.below(choices.size)])
+        match rng.below(6) {
+          0 => tab.click(other)
+          1 => tab.tap(other)
+          2 => tab.hover(css("h1"))
+          else => tab.hover(other)
+        }
+
+        by_key = none
+      }
+      3..=4 => {
+        tab.press(["h", "tab", "shift+tab", "left", "right", "up", "down"][rng.below(7)])
+        if focused_bee(tab) is some(now) and now != focus { by_key = now }
+      }
+      5 => tab.press(["pagedown", "pageup"][rng.below(2)])
+      6 => for key in ["?", "escape"] { tab.press(key) }
+      else => if focus is some(id) {
+        tab.press(["enter", "space"][rng.below(2)])
+        if shown is some(target) and id == "bee-{target}" {
+          expect kept_moves(tab, :friend) == earlier + [target]
+          plays += 1
+        } else {
+          expect kept_moves(tab, :friend) == earlier
+          refusals += 1
+        }
+
+        by_key = id
+      }
+    }
+
+    wait(1s)
+    if by_key is some(id) { expect tab.count(css("#{id}.subject")) == 1 }
+  }
+
+  expect plays >= 5 and refusals >= 5
 }

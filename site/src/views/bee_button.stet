@@ -53,7 +53,10 @@ pub fn focus_bee(id: BeeId) { Window.focus("bee-{id}") }
 
 fn press_key(id: BeeId, event: KeyEvent) {
   // The arrows only look around.
-  claim event.key == "Enter" or event.key == " " or attention.press never called
+  claim event.key == "Enter" or event.key == " " or session.play never called
+
+  // A key only ever plays the bee whom the page was previewing.
+  claim before session.play(played) { old attention.previewed == some(played) }
 
   attention.set_touching(false)
   match event.key {
