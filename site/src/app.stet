@@ -23,8 +23,9 @@ import ./views/turn { Turn }
 
 // A person moves only by pressing a bee, and the game changes in no other way than these. Each
 // function that's listed has claims of its own, apart from those that start or resume a game.
-claim never uses session.play except [attention.press]
+claim never uses session.play except [attention.press, attention.press_by_key]
 claim never uses attention.press except [BeeButton]
+claim never uses attention.press_by_key except [BeeButton]
 claim never uses Story.play except [session.play, session.move_rival, Saved.resume]
 claim never uses Story.respond except [session.move_swarm, Saved.resume]
 claim never uses Story.take_back except [session.undo]
@@ -111,6 +112,7 @@ view Page() {
       if @listener.press(event, @commands) is some(chosen) { run_by_key(chosen) }
     }
     on.pointerdown={attention.set_touching(event.touch)}
+    on.pointermove={if not event.touch { attention.move_mouse(event.client_x, event.client_y) }}
   >
     <header>
       <h1>"The Swarm Makes Up Its Mind"</h1>

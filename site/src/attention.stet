@@ -13,18 +13,30 @@ data Hint { position: Game, occasion: Occasion, target: BeeId }
 // A finger never looks away, so its choice only holds on the occasion when it was made.
 data Tap { occasion: Occasion, target: BeeId }
 
+// A key's choice outlasts the focus, but only for the occasion on which the focus left her.
+data Reach { target: BeeId, left_on: Occasion? = none }
+
 var hint: Hint? = none
 var tap: Tap? = none
+var reach: Reach? = none
 
-// The bee who's under the mouse, or has the keyboard's focus.
+// The bee who's under the mouse, which may only be because the page has moved.
 var pointed: BeeId? = none
+
+// Where in the window the mouse last moved to.
+var mouse: (F64, F64)? = none
 
 // A finger can't hover, so its first tap previews a move and its second plays it.
 pub var is_touching = false
 
 live tapped: BeeId? = if @tap?.occasion == session.occasion { @tap?.target } else { none }
 
-pub live subject: BeeId? = @tapped else @pointed
+live reached: BeeId? = match @reach?.left_on {
+  some(occasion) if occasion != session.occasion => none
+  else => @reach?.target
+}
+
+pub live subject: BeeId? = @tapped else @reached else @pointed
 
 // It's none unless a person may send a scout to this bee right now.
 fn as_choice(id: BeeId) -> BeeId? { session.choices.first_where(choice => choice == id) }
@@ -45,7 +57,8 @@ tested claim if @hinted is some(id) { session.choices.has(id) }
 tested claim if @previewed is some(id) { session.choices.has(id) }
 
 // The bee to whom a tap would go. Asking for a hint counts as a first tap on her.
-pub live awaiting_tap: BeeId? = if @subject is none and @hint?.occasion == session.occasion {
+pub live awaiting_tap: BeeId? = if (@tapped else @pointed) is none
+    and @hint?.occasion == session.occasion {
   @hinted
 } else {
   @tapped
@@ -82,6 +95,41 @@ pub fn look_away(id: BeeId) {
   if @pointed == id { @pointed = none }
 }
 
+// A browser may report a move when it's only the page that has scrolled or changed.
+pub fn move_mouse(x: F64, y: F64) {
+  claim identical(session.history, old session.history)
+
+  if @mouse != (x, y) { @reach = none }
+  @mouse = (x, y)
+}
+
+// A key or the focus has come to this bee.
+pub fn arrive_at(id: BeeId) {
+  claim identical(session.history, old session.history)
+
+  @reach = Reach { target: id }
+  @tap = none
+}
+
+pub fn leave(id: BeeId) {
+  claim identical(session.history, old session.history)
+
+  if @reached == id { @reach = Reach { target: id, left_on: session.occasion } }
+}
+
+// Enter or Space, on the bee who has the focus.
+pub fn press_by_key(id: BeeId) {
+  // It goes to her exactly when she's the one previewed, and otherwise leaves the game as it was.
+  claim session.play.calls.size == Int(old @previewed == some(id))
+  claim before session.play(played) { played == id and old @previewed == some(played) }
+  claim old @previewed == some(id) or identical(session.history, old session.history)
+
+  was_previewed = @previewed == id
+  arrive_at(id)
+  if was_previewed { session.play(id) }
+}
+
+// A click or a tap.
 pub fn press(id: BeeId) {
   spec occasion = old session.occasion
   spec was_tapped = old @tap == some(Tap { occasion, target: id })
@@ -92,7 +140,7 @@ pub fn press(id: BeeId) {
     identical(session.history, old session.history) and @tap == some(Tap { occasion, target: id })
   }
 
-  // A second tap goes to her, as a click or a key does at once.
+  // A second tap goes to her, as a click does at once.
   claim if was_tapped or not old @is_touching { session.play(id) called }
 
   // No press makes two moves, or goes to any bee but the one who was pressed.
@@ -101,10 +149,12 @@ pub fn press(id: BeeId) {
 
   if @is_touching and @awaiting_tap != id {
     @tap = Tap { occasion: session.occasion, target: id }
+    @reach = none
     @pointed = none
     return
   }
 
+  @reach = none
   session.play(id)
 }
 
@@ -124,6 +174,7 @@ pub fn ask_for_hint() -> BeeId? {
   target = try planner.choose(session.now, hint_skill)
   @hint = Hint { position: session.now, occasion: session.occasion, target }
   @tap = none
+  @reach = none
   @pointed = none
   target
 }

@@ -2,7 +2,7 @@ import random
 import test_tabs { BrowserTab, css, open_tab, wait }
 import ./cluster { bee_count }
 import ./playing {
-  bee, bees_with, id_of, kept_moves, open_against, open_for_two, play_out, text_of,
+  bee, bees_with, id_of, kept_moves, open_against, open_for_two, open_saved, play_out, text_of,
 }
 import ./words
 
@@ -331,7 +331,7 @@ test "Space doesn't play the bee who was last clicked once the mouse has left he
   wait(5s)
   tab.hover(each(bee(id_of("Erica")), css("h1")))
   tab.press("space")
-  expect text_of(tab, "#moment, .tally b, #deed") == "Moment 5 of 5 | 2 | 3 | Keep Holly dancing."
+  expect text_of(tab, "#moment, #deed, .tally b") == "Moment 5 of 5 | Keep Holly dancing. | 2 | 3"
   tab.click(bee(id_of("Erica")))
   expect text_of(tab, "#last-move") == "The Oak's scout danced for Erica."
 }
@@ -390,4 +390,30 @@ test "whatever came before, a key plays only the previewed bee, and keeps the on
   }
 
   expect plays >= 5 and refusals >= 5
+}
+
+test "a key's bee stays previewed when Tab leaves the board, until another moment is shown" {
+  tab = open_saved(1, "friend", [21, 12, 19])
+  tab.focus(bee(id_of("Holly")))
+  tab.focus("First")
+  expect text_of(tab, "#deed") == "Keep Holly dancing."
+  tab.press("enter")
+  expect tab.count(css("#deed, .subject")) == 0
+}
+
+test "the least move of the mouse takes the preview back, even within a bee's cell" {
+  tab = open_for_two()
+
+  // Erica is at (285, 300).
+  tab.point_at(css(".board"), 285.0, 300.0)
+  tab.press("h")
+  tab.point_at(css(".board"), 285.0, 300.0)
+  expect text_of(tab, "#deed") == "Hint: Dance for Daisy."
+  tab.point_at(css(".board"), 289.0, 300.0)
+  expect text_of(tab, "#deed") == "Dance for Erica."
+
+  // Daisy still has the focus, and H reaches her again.
+  tab.press("h")
+  tab.point_at(css(".board"), 289.0, 300.0)
+  expect text_of(tab, "#deed") == "Hint: Dance for Daisy."
 }

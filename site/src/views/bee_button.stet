@@ -34,9 +34,10 @@ pub view BeeButton(id: BeeId) {
       attention.set_touching(event.touch)
       attention.look_at(id)
     }
+    on.pointermove={attention.look_at(id)}
     on.pointerleave={attention.look_away(id)}
-    on.focus={attention.look_at(id)}
-    on.blur={attention.look_away(id)}
+    on.focus={if not attention.is_touching { attention.arrive_at(id) }}
+    on.blur={attention.leave(id)}
     on.click={attention.press(id)}
     on.keydown={press_key(id, event)}
   >
@@ -49,7 +50,11 @@ pub view BeeButton(id: BeeId) {
   </g>
 }
 
-pub fn focus_bee(id: BeeId) { Window.focus("bee-{id}") }
+// She may have the focus already, and would then hear nothing of it.
+pub fn focus_bee(id: BeeId) {
+  attention.arrive_at(id)
+  Window.focus("bee-{id}")
+}
 
 fn press_key(id: BeeId, event: KeyEvent) {
   // The arrows only look around.
@@ -58,9 +63,8 @@ fn press_key(id: BeeId, event: KeyEvent) {
   // A key only ever plays the bee whom the page was previewing.
   claim before session.play(played) { old attention.previewed == some(played) }
 
-  attention.set_touching(false)
   match event.key {
-    "Enter" | " " => if not event.repeat { attention.press(id) }
+    "Enter" | " " => if not event.repeat { attention.press_by_key(id) }
     "ArrowLeft" => focus_bee(layout.beside(id, -1))
     "ArrowRight" => focus_bee(layout.beside(id, 1))
     "ArrowUp" => focus_bee(layout.below(id, -1))
