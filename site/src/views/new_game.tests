@@ -1,5 +1,5 @@
 import test_tabs { css, wait }
-import ../playing { bee, open_against, text_of }
+import ../playing { all_kept, bee, id_of, moment_of, open_against, start_game, text_of }
 
 with test_tabs
 
@@ -32,4 +32,25 @@ test "a rival who was thinking doesn't move in the next game" {
   tab.click("Start")
   wait(10s)
   expect text_of(tab, ".tally b") == "0 | 0"
+}
+
+const question = "Replace your kept game?"
+
+test "Start asks before it wipes a game that isn't on the page" {
+  set_time_limit(120s)
+  tab = open_against("keen")
+  tab.press_in(bee(id_of("Holly")), "enter")
+  wait(5s)
+  tab.visit("/?cluster=10&rival=keen")
+  before = all_kept(tab)
+  start_game(tab, 1, "keen")
+  expect tab.is_visible(question)
+  if each(true, false) { tab.click("Keep my game") } else { tab.press("escape") }
+  expect all_kept(tab) == before and tab.address() == "/?cluster=10&rival=keen"
+  expect tab.is_focused("New game")
+  expect moment_of(open_against("keen")) == "Moment 5 of 5 | 2 | 3"
+  start_game(tab, 1, "keen")
+  tab.click("Replace it")
+  expect tab.address() == "/?cluster=1&rival=keen"
+  expect moment_of(open_against("keen")) == "Moment 1 of 1 | 0 | 0"
 }
