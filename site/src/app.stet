@@ -50,8 +50,8 @@ claim never uses session.save except [
 claim before session.resume(_, _) { session.is_out_of_date returned false }
 claim before session.go_on_against(_) { session.is_out_of_date returned false }
 
-// A shared game never takes the place of a kept move unless the player agrees.
-claim before session.resume(setup, story) {
+// No new or shared game takes the place of a kept move unless the player agrees.
+claim before session.take_up(setup, story) {
   session.loses_kept_move(setup, story) returned false or dialog.confirm returned true
 }
 

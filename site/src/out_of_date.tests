@@ -1,13 +1,11 @@
 // A page whose kept game is changed elsewhere. test/back_button.py has the browser's Back button.
-import json
 import random
 import test_tabs { BrowserTab, css, open_tab, wait }
 import ./playing {
-  all_kept, bee, bees_with, kept_moves, moment_of, oak_victory, open_against, open_for_two,
+  all_kept, bee, bees_with, keep_unheard, kept_moves, moment_of, oak_victory, open_against, open_for_two,
   open_saved, play_out,
 }
-import ./saved { Saved }
-import ./setup { Rival, Setup }
+import ./setup { Rival }
 
 with test_tabs
 
@@ -30,12 +28,6 @@ test "a forgotten tab catches up, even from an earlier moment, and Undo there re
   second.show()
   wait(1s)
   expect moment_of(second) == "Moment 10 of 10 | 7 | 7" and says_caught_up(second)
-}
-
-// Changes the game on cluster 1 as another page would, while this one is frozen and can't hear.
-fn keep_unheard(tab: BrowserTab, rival: Rival, targets: [Int]) {
-  game = Saved { setup: Setup { seed: 1, rival }, targets }
-  tab.store(:local, "game/1/{rival.name}", json.encode(game), is_heard: false)
 }
 
 type Deed = move | undo | play_on | replay | change_rival | let_her_move

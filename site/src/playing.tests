@@ -3,7 +3,7 @@ import json
 import test_tabs { BrowserTab, css, open_tab, wait }
 import ./cluster { bee_count }
 import ./saved { Saved }
-import ./setup { Rival }
+import ./setup { Rival, Setup }
 import ./words
 
 // Opens cluster 1 for two players. On its left edge are two linked pairs of bees who each need one
@@ -96,6 +96,12 @@ pub fn all_kept(tab: BrowserTab) -> List<(Text, Text?)> {
 pub fn kept_moves(tab: BrowserTab, rival: Rival) -> List<Int> {
   text = tab.stored(:local, "game/1/{rival.name}") else return []
   json.decode<Saved>(text).targets
+}
+
+// Changes the game on cluster 1 as another page would, while this one is frozen and can't hear.
+pub fn keep_unheard(tab: BrowserTab, rival: Rival, targets: [Int]) {
+  game = Saved { setup: Setup { seed: 1, rival }, targets }
+  tab.store(:local, "game/1/{rival.name}", json.encode(game), is_heard: false)
 }
 
 // The moves of `oak_victory` as a link has them, and the first seven of those.

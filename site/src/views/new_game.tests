@@ -1,5 +1,8 @@
-import test_tabs { css, wait }
-import ../playing { all_kept, bee, id_of, moment_of, open_against, start_game, text_of }
+import test_tabs { css, open_tab, wait }
+import ../playing {
+  all_kept, bee, id_of, keep_unheard, kept_moves, moment_of, open_against, open_saved, start_game,
+  text_of,
+}
 
 with test_tabs
 
@@ -53,4 +56,32 @@ test "Start asks before it wipes a game that isn't on the page" {
   tab.click("Replace it")
   expect tab.address() == "/?cluster=1&rival=keen"
   expect moment_of(open_against("keen")) == "Moment 1 of 1 | 0 | 0"
+}
+
+type Standing = own | looking_back | out_of_date | shared | other_cluster | other_rival
+
+test "Start asks exactly when it would drop a kept move of a game that isn't being played here" {
+  set_time_limit(3m)
+  standing = each(Standing.own, :looking_back, :out_of_date, :shared, :other_cluster, :other_rival)
+  targets = each(List<Int>(), [21, 5, 19])
+  tab = open_saved(1, "keen", if standing == :out_of_date { [13, 5, 19] } else { targets })
+  match standing {
+    :own => {}
+    :looking_back => tab.press("home")
+    :out_of_date => keep_unheard(tab, :keen, targets)
+    :shared => tab.visit("/?cluster=1&rival=keen&moves=Holly-Borage-Hazel")
+    :other_cluster => tab.visit("/?cluster=10&rival=keen")
+    :other_rival => tab.visit("/?cluster=1&rival=cunning")
+  }
+
+  start_game(tab, 1, "keen")
+  should_ask = not targets.is_empty() and standing is not :own | :looking_back
+  expect tab.is_visible(question) == should_ask
+  if should_ask {
+    expect kept_moves(tab, :keen) == targets
+    tab.click("Replace it")
+  }
+
+  expect kept_moves(tab, :keen).is_empty() and moment_of(tab) == "Moment 1 of 1 | 0 | 0"
+  expect tab.address() == "/?cluster=1&rival=keen"
 }
