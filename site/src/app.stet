@@ -46,7 +46,8 @@ claim never uses session.save except [
   session.go_on_against,
 ]
 
-// A game that was already on the page is only stored once it's found to be up to date.
+// A game that was already on the page is only stored once it's found to be up to date. A move and
+// an Undo claim that for themselves.
 claim before session.resume(_, _) { session.is_out_of_date returned false }
 claim before session.go_on_against(_) { session.is_out_of_date returned false }
 

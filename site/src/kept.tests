@@ -170,9 +170,10 @@ test "a surprise never starts over a kept game, while any cluster is free" {
   started = [tab.address(), start_surprise(tab), start_surprise(tab)]
   expect started.sorted() == [3, 4, 5].map(cluster => link_to((cluster, "friend")))
 
-  // With none free, a new game still starts.
+  // With none free, a new game still starts, after a yes.
   tab.press_in(bee(13), "enter")
   _ = start_surprise(tab)
+  tab.click("Replace it")
   expect counts(tab) == "0 | 0"
 }
 
@@ -212,7 +213,11 @@ test "whatever three tabs do, each game opens as the last one to change it left 
         tab.press_in(bee(choices[rng.below(choices.size)]), "enter")
       }
       :undo => tab.click("Undo")
-      :new_game => start_game(tab, setup.0, setup.1)
+      :new_game => {
+        should_ask = address != tab.address() and (left.get(address) else fresh) != fresh
+        start_game(tab, setup.0, setup.1)
+        if should_ask { tab.click("Replace it") }
+      }
       :reload => tab.reload()
       :follow_link => tab.visit(address)
       :open_plain => tab.visit("/")

@@ -2,8 +2,8 @@
 import random
 import test_tabs { BrowserTab, css, open_tab, wait }
 import ./playing {
-  all_kept, bee, bees_with, keep_unheard, kept_moves, moment_of, oak_victory, open_against, open_for_two,
-  open_saved, play_out,
+  all_kept, bee, bees_with, keep_unheard, kept_moves, moment_of, oak_victory, open_against,
+  open_for_two, open_saved, play_out,
 }
 import ./setup { Rival }
 

@@ -141,10 +141,24 @@ fn take_up(take next: Setup, take story: Story) {
   show_in_address()
 }
 
-pub fn start(take next: Setup) {
-  claim save called
+pub action start(take next: Setup) {
+  skip if running
 
-  take_up(next, Story(deal.new_game(next.seed)))
+  claim loses_kept_move returned true or save called
+
+  fresh = Story(deal.new_game(next.seed))
+  if loses_kept_move(next, fresh) {
+    is_agreed = await dialog.confirm(
+      "Replace your kept game?",
+      detail: "You already have a game on cluster {next.seed} against {words.opponent(next.rival)}. All of its moves would be lost.",
+      accept: "Replace it",
+      decline: "Keep my game",
+      is_destructive: true,
+    )
+    if not is_agreed { return }
+  }
+
+  take_up(next, fresh)
 }
 
 // Drops the moves after the moment that's on show, and resumes there.
@@ -177,10 +191,11 @@ action make_own(take story: Story) {
 // It's apart from `start` so that app.stet can claim when it's called.
 fn resume(take setup: Setup, take story: Story) { take_up(setup, story) }
 
-// Whether a shared game, or one against another rival, would cost the player a move that's kept
-// for this setup. That game is read afresh, since another tab may have changed it.
+// Whether this game would cost the player a move that's kept for the setup, unless she has that
+// game in front of her. It's read afresh, since another tab may have changed it.
 fn loses_kept_move(setup: Setup, story: Story) -> Bool {
-  (@shared is not none or setup != @chosen) and not story.carries_on(kept.open(setup))
+  is_on_page = @shared is none and setup == @chosen and not is_out_of_date()
+  not is_on_page and not story.carries_on(kept.open(setup))
 }
 
 pub fn set_choosing_rival(is_open: Bool) {
@@ -284,11 +299,11 @@ pub fn undo() {
 }
 
 task take_other_turns {
-  // A beat is too short for choosing a rival, so the game waits for that.
+  // A beat is too short for choosing a rival or answering a question, so the game waits for that.
   run while @is_playing
     and not @is_persons_turn
     and not @now.is_over()
-    and not (@is_choosing_rival or change_rival.running)
+    and not (@is_choosing_rival or change_rival.running or start.running)
   restart on @now, @caught_up
 
   // The page that changed the game may still be open beside this one, and needs up to two beats to

@@ -85,3 +85,18 @@ test "Start asks exactly when it would drop a kept move of a game that isn't bei
   expect kept_moves(tab, :keen).is_empty() and moment_of(tab) == "Moment 1 of 1 | 0 | 0"
   expect tab.address() == "/?cluster=1&rival=keen"
 }
+
+test "another rival's cluster starts at once, and the computer waits while the page asks" {
+  _ = open_saved(1, "keen", [21, 5, 19])
+  tab = open_tab("/?cluster=10&rival=keen")
+  start_game(tab, 1, "cunning")
+  expect tab.address() == "/?cluster=1&rival=cunning" and not tab.is_visible(question)
+  tab.press_in(bee(id_of("Holly")), "enter")
+  before = all_kept(tab)
+  start_game(tab, 1, "keen")
+  wait(10s)
+  tab.click("Keep my game")
+  expect all_kept(tab) == before and moment_of(tab) == "Moment 2 of 2 | 1 | 0"
+  wait(1s)
+  expect text_of(tab, "#moment") == "Moment 3 of 3"
+}
