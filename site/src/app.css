@@ -45,3 +45,23 @@ section {
   .scene { width: 100%; max-height: 92dvh; aspect-ratio: 744 / 760 }
   .chart { flex: none; height: 20rem }
 }
+
+/* Above a phone's size, the turn and the head counts are in sight together with the whole scene. */
+@media (min-width: 48rem) and (min-height: 37.5rem) {
+  main { min-height: 0 }
+
+  @media (max-width: 56rem) and (orientation: landscape) {
+    main { grid-template: auto minmax(0, 1fr) auto / minmax(0, 1fr) 22rem; height: 100dvh }
+    aside { grid-area: 1 / 2 / 4 }
+    section { padding-inline: 0.6rem }
+    .scene { max-height: none; aspect-ratio: auto }
+  }
+
+  /* The room that's left is for the panel at its fullest, so the scene never changes size. */
+  @media (orientation: portrait) {
+    aside { display: grid; grid-template-columns: minmax(0, 1fr) 19rem }
+    aside > :nth-child(n + 3) { grid-column: 1 / -1 }
+    section { align-content: start }
+    .scene { max-height: calc(100dvh - 23rem) }
+  }
+}

@@ -24,7 +24,8 @@ test "the longest names fit above the bees at every size" {
   set_time_limit(120s)
   tab = open_tab("/?cluster=9999&rival=cunning")
   for (width, height) in [
-    (360, 740), (390, 800), (740, 360), (897, 500), (800, 1200), (1280, 800),
+    (360, 740), (390, 800), (740, 360), (897, 500), (800, 1200), (1280, 800), (768, 600),
+    (768, 768), (897, 600),
   ] {
     tab.resize(width, height)
     names = tab.bounding_box(css(".matchup"))
