@@ -102,3 +102,18 @@ test "no total of any size is on the quorum's line, or off the chart" {
     }
   }
 }
+
+const dead_heat_moves = "Bramble-Crocus-Borage-Bryony-Ivy-Ginger-Crocus-Nettle-Ivy-Freesia-Olive-Juniper-Laurel-Ginger-Clover-Nettle-Pansy-Betony-Betony-Sorrel-Pansy-Borage-Clover-Pansy"
+
+test "a win isn't called a peak beside a higher bar, once it's come or while it's forecast" {
+  set_time_limit(120s)
+  tab = open_shared(184, "friend", dead_heat_moves)
+  for moment in reverse 33..=37 {
+    expect text_of(tab, "#moment") == "Moment {moment} of 37"
+    expect tab.texts(css(".tower .total")).has("19")
+    expect text_of(tab, "#peak") == "The Tower wins the swarm in round 12, with 18."
+    tab.press(",")
+  }
+
+  expect text_of(tab, "#peak") == "The Oak's cascades peak together in round 11: 9 + 9 + 1 = 19."
+}
