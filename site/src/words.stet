@@ -145,6 +145,11 @@ pub fn consequence(ahead: Forecast) -> Text {
 
 // The chart's caption. It's about the winner if one is in sight, and otherwise about `own`.
 pub fn about_peak(ahead: Forecast, censuses: [Census], own: Site) -> Text {
+  // A win is never called a peak when the chart shows that site higher.
+  claim before sum_of_cascades(site, peak, _) {
+    not ahead.is_won_by(site) or every bar in censuses { bar.total(site) <= peak.total() }
+  }
+
   if ahead.steps[0].outcome() is some(:nightfall) {
     return "Neither site's cascades carried the day."
   }

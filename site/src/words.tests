@@ -82,6 +82,25 @@ test "a site that wins a dead heat by losing fewer dancers isn't said to peak" {
   expect consequence(ahead) == "Left alone after that, the Oak wins the swarm in round 1."
 }
 
+test "after a dead heat of any size, a win is a peak exactly when no bar of its site is higher" {
+  // Nobody is recruited, so each site's count only falls as its dancers tire.
+  (level, oak_tiring, tower_tiring) = (each(18..=21), each(0..=3), each(0..=3))
+  var moods = run_of(0, level, :dancing(:oak, 3)) + run_of(22, level, :dancing(:tower, 3))
+  moods += run_of(0, oak_tiring, :dancing(:oak, 2)) + run_of(22, tower_tiring, :dancing(:tower, 2))
+  moments = Forecast(chain_game(moods, threshold: 3)).steps
+  censuses = cascades.follow(moments)
+  some(:chosen(winner)) = moments[moments.size - 1].outcome() else return
+  count = level - min(oak_tiring, tower_tiring)
+  for moment in moments {
+    caption = about_peak(Forecast(moment), censuses, :oak)
+    if count < level {
+      expect caption == "The {winner.nickname} wins the swarm in round 2, with {count}."
+    } else {
+      expect caption == "The {winner.nickname}'s one cascade peaks at {count} in round 2."
+    }
+  }
+}
+
 test "a site whose dancers all tire at once has no cascade to come, and doesn't fade" {
   ahead = Forecast(chain_game(run_of(0, 3, :dancing(:oak, 1)), threshold: 2))
   expect about_peak(ahead, cascades.follow(ahead.steps), :oak)
