@@ -143,7 +143,8 @@ pub fn consequence(ahead: Forecast) -> Text {
   "{lead_in}, {prospects(ahead)}."
 }
 
-// The chart's caption. It's about the winner if one is in sight, and otherwise about `own`.
+// The caption of a chart that shows these censuses. It's about the winner if one is in sight, and
+// otherwise about `own`.
 pub fn about_peak(ahead: Forecast, censuses: [Census], own: Site) -> Text {
   // A win is never called a peak when the chart shows that site higher.
   claim before sum_of_cascades(site, peak, _) {
@@ -159,6 +160,9 @@ pub fn about_peak(ahead: Forecast, censuses: [Census], own: Site) -> Text {
   match trend {
     :climbs(top) =>
       "The {site.nickname} is still climbing in round {top.round}, with {top.total()}."
+    :peaks(top)
+      if ahead.is_within_reach(site) and censuses.any(bar => bar.total(site) > top.total()) =>
+        "The {site.nickname} {course(:outlasts(top))}."
     :peaks(top) => sum_of_cascades(site, top, censuses)
     :fades(_) | :outlasts(_) => "The {site.nickname} {course(trend)}."
     :dies_out => "The {site.nickname} {course(trend)}. Each new dance starts one."

@@ -78,7 +78,7 @@ pub view Chart() {
       </g>
     }
   </svg>
-  <p id="peak">{words.about_peak(attention.outlook, @all, @own_site)}</p>
+  <p id="peak">{words.about_peak(attention.outlook, @shown, @own_site)}</p>
 }
 
 view Bar(census: Census, site: Site, most: Int, breadth: F64) {
