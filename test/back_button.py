@@ -4,15 +4,10 @@ afresh instead."""
 import sys, time
 
 sys.dont_write_bytecode = True
-from moving_bees import in_chromium
+from moving_bees import in_chromium, visit
 
 # The moment that's on show, and the Oak's and the Tower's head counts.
 STATE = "[...document.querySelectorAll('#moment, .tally b')].map(one => one.textContent).join(' | ')"
-
-
-def visit(tab, query):
-    tab.address = tab.address.split("?")[0] + query
-    tab.load()
 
 
 def play(tab, *names):

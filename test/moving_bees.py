@@ -78,6 +78,11 @@ class Tab:
             self.send("Input.dispatchMouseEvent", type=kind, button="left", clickCount=1, **at)
 
 
+def visit(tab, query):
+    tab.address = tab.address.split("?")[0] + query
+    tab.load()
+
+
 def check_click_beside_a_ripple(tab):
     # Dahlia has just begun to dance, and the click is on the tail of Borage, who hangs above her.
     tab.open_game([21, 12])

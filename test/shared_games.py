@@ -3,16 +3,11 @@
 import sys
 
 sys.dont_write_bytecode = True
-from moving_bees import in_chromium
+from moving_bees import in_chromium, visit
 
 # Of 1,500 games between computer scouts, this one's last chance took the longest to find.
 SLOWEST = ("?cluster=283&rival=friend"
            "&moves=Erica-Hazel-Freesia-Ivy-Juniper-Fern-Nettle-Myrtle-Fern-Zinnia-Willow")
-
-
-def visit(tab, query):
-    tab.address = tab.address.split("?")[0] + query
-    tab.load()
 
 
 def button(label):
